@@ -1,0 +1,35 @@
+test "the check character is ISO 7064's" {
+  expect alphabet[Label.parse("G123498654321").characters[text_size]] == 'H'
+}
+
+test "a label prints the text that it was made from" (characters: [Character; text_size]) {
+  text = characters.map(character => "{Char(alphabet[character])}").join("")
+  expect "{Label.parse(text)}" == text
+}
+
+expect Label.parse("") fails :wrong_size(0)
+expect Label.parse("G1234986543210") fails :wrong_size(14)
+expect Label.parse("G12349865432a") fails :bad_character_at(12)
+expect Label.parse("GÖ23498654321") fails :bad_character_at(1)
+
+test "any one wrong character fails the check" {
+  label = Label.parse("PKG-0042-ZQ7X")
+  for at in 0..label_size {
+    for character in 0..alphabet_size {
+      var characters = copy label.characters
+      characters[at] = Character(character)
+      expect (Label.checked(characters) is not none) == (characters == label.characters)
+    }
+  }
+}
+
+test "swapping any two different characters fails the check" {
+  label = Label.parse("PKG-0042-ZQ7X")
+  for first in 0..label_size {
+    for second in 0..first {
+      var characters = copy label.characters
+      characters.swap(first, second)
+      expect (Label.checked(characters) is not none) == (characters == label.characters)
+    }
+  }
+}
