@@ -4,6 +4,10 @@
 pub module
 
 import ./labels
+import ./symbols
 
 pub type Label = labels.Label
 pub type InvalidText = labels.InvalidText
+
+// The widths in modules of a label's bars and spaces, from its first bar to its last.
+pub fn draw(label: Label) -> List<u32> { symbols.draw(label) }
