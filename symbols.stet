@@ -94,6 +94,13 @@ pub inline fn total(widths: Widths) -> Int {
 // that wasn't seen, so it's part of no symbol.
 pub fn recognize(widths: Widths) -> Symbol? { symbol_by_signature[try signature(widths)] }
 
+// The same for guards alone. It's asked about every bar, so it starts with a cheap test that almost
+// all of them fail: a guard's second pair is at least 7 modules, and a character's is at most 6.
+pub inline fn recognize_guard(widths: Widths) -> Guard? {
+  if 2 * modules_per_symbol * (Int(widths[1]) + widths[2]) < 13 * total(widths) { return none }
+  if recognize(widths) is some(:guard(guard)) { guard } else { none }
+}
+
 const min_pair = 2
 const max_pair = 9
 const signature_count = 8 * 8 * 8 * 8

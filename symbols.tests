@@ -67,6 +67,18 @@ test "no guard is seen across two symbols, or in a symbol read backward" {
   }
 }
 
+test "the quick search for guards finds just what the full one does" {
+  for code in 0..8.pow(6) {
+    var widths: Widths = [0; 6]
+    for at, edit width in widths {
+      width = u32([1, 2, 3, 4, 5, 9, 11, 13][(code >> (3 * at)) & 7])
+    }
+
+    expected: Guard? = if recognize(widths) is some(:guard(guard)) { guard } else { none }
+    expect recognize_guard(widths) == expected
+  }
+}
+
 expect recognize([0; 6]) is none
 expect recognize([2, 0, 2, 2, 4, 2]) is none  // Its pairs are those of the character 0.
 expect recognize([0xffff_ffff; 6]) is none

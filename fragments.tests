@@ -1,0 +1,110 @@
+import ./labels { Label }
+import ./symbols { draw }
+
+fn label() -> Label { Label.parse("PKG-0042-ZQ7X") }
+
+// Symbols 0, 8 and 16 are the guards.
+fn pieces(symbols: [Int]) -> List<u32> {
+  drawn = draw(label())
+  symbols.flat_map(symbol => copy drawn[6 * symbol..6 * symbol + 6])
+}
+
+fn votes_of(widths: [u32], starts_dark: Bool) -> Votes {
+  var ring = Ring {}, votes = Votes.new(1)
+  for at, width in widths {
+    ring.push(if (at % 2 == 0) == starts_dark { :dark } else { :light }, width, edit votes)
+  }
+
+  ring.flush(edit votes)
+  votes
+}
+
+// For each position, the number of votes for the right character, or x if there's a wrong vote.
+fn summary(votes: Votes) -> Text {
+  var text = ""
+  for position, counts in votes.counts {
+    right = counts[label().characters[position]]
+    text.add(if counts.sum(count => Int(count)) == right { "{right}" } else { "x" })
+  }
+
+  text
+}
+
+// Sweeps both ways, which has to give the same votes.
+fn read(widths: [u32], starts_dark: Bool = true) -> Text {
+  votes = votes_of(widths, starts_dark)
+  ends_dark = (widths.size % 2 == 1) == starts_dark
+  if votes_of(widths.reversed(), ends_dark).counts != votes.counts { return "depends on direction" }
+  summary(votes)
+}
+
+expect read(draw(label())) == "11111111111111"
+expect read(pieces([0, 1, 2, 3])) == "11100000000000"
+expect read(pieces([6, 7, 8, 9, 10, 11])) == "00000111110000"
+expect read(pieces([14, 15, 16])) == "00000000000011"
+expect read(pieces([1, 2, 3, 4, 5, 6, 7])) == "00000000000000"
+
+test "any part of a label votes once for each whole character, if it has that half's guard" {
+  drawn = draw(label())
+  for from in 0..drawn.size {
+    for to in from..=drawn.size {
+      whole = List.filled_by(17, symbol => from <= 6 * symbol and 6 * symbol + 6 <= to)
+      expected = List.filled_by(14, position => {
+        half = position / 7
+        is_anchored = whole[8 * half] or whole[8 * half + 8]
+        if whole[position + half + 1] and is_anchored { "1" } else { "0" }
+      })
+
+      expect read(drawn[from..to], from % 2 == 0) == expected.join("")
+    }
+  }
+}
+
+test "a half that has lost or gained a character doesn't vote" {
+  expect read(pieces([0, 1, 2, 4, 5, 6, 7, 8, 9])) == "00000001000000"
+  expect read(pieces([0, 1, 2, 2, 3, 4, 5, 6, 7, 8, 9])) == "00000001000000"
+}
+
+test "a label that's folded over its middle guard doesn't vote" {
+  expect read(pieces([0, 1, 2, 3, 12, 13, 14, 15, 16])) == "00000000000000"
+}
+
+test "characters outside the start and end guards are ignored" {
+  expect read(pieces([5, 0, 1])) == "10000000000000"
+  expect read(pieces([15, 16, 5])) == "00000000000001"
+}
+
+test "a speck costs only the character that it's on" {
+  drawn = draw(label()).map(width => width * 9)
+  third = drawn[19] / 3
+  expect read(drawn[..19] + [third, third, third] + drawn[20..]) == "11011111111111"
+}
+
+test "the scale may change by a quarter from one symbol to the next, and no more" {
+  near = pieces([0, 1]).map(width => width * 100)
+  expect read(near + pieces([2]).map(width => width * 125)) == "11000000000000"
+  expect read(near + pieces([2]).map(width => width * 126)) == "10000000000000"
+  expect read(near + pieces([2]).map(width => width * 80)) == "11000000000000"
+  expect read(near + pieces([2]).map(width => width * 79)) == "10000000000000"
+}
+
+test "a fragment doesn't cross a cut or a lost run" {
+  var ring = Ring {}, votes = Votes.new(1)
+  is_cut = each(true, false)
+  for at, width in pieces([0, 1, 2, 3]) {
+    if at == 12 {
+      if is_cut { ring.cut(edit votes) } else { ring.push(:light, 1, edit votes) }
+    }
+
+    ring.push(if at % 2 == 0 { :dark } else { :light }, width, edit votes)
+  }
+
+  ring.flush(edit votes)
+  expect summary(votes) == "10000000000000"
+}
+
+test "a label is read wherever it falls in the ring" {
+  for blank in 0..300 {
+    expect read(List.filled(blank, u32(1)) + draw(label()), blank % 2 == 0) == "11111111111111"
+  }
+}
