@@ -18,7 +18,9 @@ const delay = (half_size + 2) * runs_per_symbol
 const unseen: u32 = 0
 
 // Dark runs are in the even slots. A slot's number is a u8, and is meant to wrap around.
-pub type Ring { widths: [u32; 256] = [unseen; 256], next: u8 = 0 }
+pub type Ring { widths: [u32; 256], next: u8 }
+
+pub fn Ring.new() -> Ring { Ring { widths: [unseen; 256], next: 0 } }
 
 // A step through the ring, or along a label.
 type Direction = Int where it == 1 or it == -1

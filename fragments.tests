@@ -10,7 +10,7 @@ fn pieces(symbols: [Int]) -> List<u32> {
 }
 
 fn votes_of(widths: [u32], starts_dark: Bool) -> Votes {
-  var ring = Ring {}, votes = Votes.new(1)
+  var ring = Ring.new(), votes = Votes.new(1)
   for at, width in widths {
     ring.push(if (at % 2 == 0) == starts_dark { :dark } else { :light }, width, edit votes)
   }
@@ -89,7 +89,7 @@ test "the scale may change by a quarter from one symbol to the next, and no more
 }
 
 test "a fragment doesn't cross a cut or a lost run" {
-  var ring = Ring {}, votes = Votes.new(1)
+  var ring = Ring.new(), votes = Votes.new(1)
   is_cut = each(true, false)
   for at, width in pieces([0, 1, 2, 3]) {
     if at == 12 {

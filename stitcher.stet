@@ -3,11 +3,48 @@
 
 pub module
 
+import ./fragments { Ring }
 import ./labels
 import ./symbols
+import ./votes { Votes }
 
 pub type Label = labels.Label
 pub type InvalidText = labels.InvalidText
+pub type Shade = fragments.Shade
+pub type MinVotes = votes.MinVotes
+pub type Outcome = votes.Outcome
+
+// Reads one scanner's stream, a parcel at a time. It's about 2 KB, and owns no other memory.
+pub type Decoder { ring: Ring, tally: Votes }
+
+// `min_votes` is how many times each character has to be read.
+pub fn Decoder.new(min_votes: MinVotes = 2) -> Decoder {
+  Decoder { ring: Ring.new(), tally: Votes.new(min_votes) }
+}
+
+// Takes the next run, with its width in any unit. Shades should alternate. A repeated shade or a
+// width of 0 is taken as a glitch, and no fragment is read across it.
+pub fn Decoder.push(edit self, shade: Shade, width: u32) { @ring.push(shade, width, edit @tally) }
+
+// Takes several runs, whose shades alternate from `first`. They needn't be a whole sweep.
+pub fn Decoder.push_all(edit self, first: Shade, widths: [u32]) {
+  var is_dark = first == :dark
+  for width in widths {
+    @ring.push(if is_dark { :dark } else { :light }, width, edit @tally)
+    is_dark = not is_dark
+  }
+}
+
+// Says that the beam has finished a sweep, so that the next one's runs aren't taken to continue it.
+pub fn Decoder.end_sweep(edit self) { @ring.cut(edit @tally) }
+
+// Signals the gap after a parcel. Returns what was read on it, and forgets all that was seen.
+pub fn Decoder.end_parcel(edit self) -> Outcome {
+  @ring.flush(edit @tally)
+  outcome = @tally.outcome()
+  self = Decoder.new(@tally.min_votes)
+  outcome
+}
 
 // The widths in modules of a label's bars and spaces, from its first bar to its last.
 pub fn draw(label: Label) -> List<u32> { symbols.draw(label) }

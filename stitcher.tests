@@ -1,0 +1,135 @@
+import random
+
+fn first() -> Label { Label.parse("PKG-0042-ZQ7X") }
+fn second() -> Label { Label.parse("1Z999AA101234") }
+
+// Sweeps over some of a label's 17 symbols. Numbers 0, 8 and 16 are the guards.
+fn Decoder.sweep(edit self, label: Label, from: Int = 0, to: Int = 17, times: Int = 1) {
+  for _ in 0..times {
+    @push_all(:dark, draw(label)[6 * from..6 * to])
+    @end_sweep()
+  }
+}
+
+expect Decoder.new().end_parcel() == :no_barcode
+
+test "one whole sweep is one vote, which by default isn't enough" {
+  var decoder = Decoder.new()
+  decoder.sweep(first())
+  expect "{decoder.end_parcel()}" == "incomplete ??????????????"
+  decoder.sweep(first(), times: 2)
+  expect decoder.end_parcel() == :label(first())
+}
+
+test "pieces from the start, middle and end are joined" {
+  var decoder = Decoder.new()
+  decoder.sweep(first(), 0, 5, times: 2)
+  decoder.sweep(first(), 5, 12, times: 2)
+  decoder.sweep(first(), 12, 17, times: 2)
+  expect decoder.end_parcel() == :label(first())
+}
+
+test "pieces aren't joined across a gap" {
+  var decoder = Decoder.new()
+  decoder.sweep(first(), 0, 8, times: 2)
+  expect "{decoder.end_parcel()}" == "incomplete .......???????"
+  decoder.sweep(first(), 8, 17, times: 2)
+  expect "{decoder.end_parcel()}" == "incomplete ???????......."
+}
+
+test "a gap in the middle of a sweep splits it" {
+  runs = draw(first())
+  var decoder = Decoder.new(1)
+  decoder.push_all(:dark, runs[..60])
+  expect "{decoder.end_parcel()}" == "incomplete ........??????"
+  decoder.push_all(:dark, runs[60..])
+  expect "{decoder.end_parcel()}" == "incomplete ????????......"
+}
+
+test "two labels are a conflict, and the next parcel isn't" {
+  var decoder = Decoder.new()
+  decoder.sweep(first(), times: 50)
+  decoder.sweep(second(), 0, 8, times: 2)
+  decoder.sweep(second(), 9, 17, times: 2)
+  expect decoder.end_parcel() == :conflict
+  decoder.sweep(second(), times: 2)
+  expect decoder.end_parcel() == :label(second())
+}
+
+test "one sweep may cross two labels" {
+  other = each(first(), second())
+  var decoder = Decoder.new(1)
+  decoder.push_all(:dark, draw(first()) + [20] + draw(other).reversed())
+  expect decoder.end_parcel() == if other == first() { :label(first()) } else { :conflict }
+}
+
+fn random_label(edit rng: random.Rng) -> Label {
+  alphabet = "0123456789ABCDEFGHIJKLMNOPQRSTUVWXYZ-"
+  Label.parse(List.filled_by(13, _ => "{Char(alphabet[rng.below(37)])}").join(""))
+}
+
+type Scale = u32 where 1 <= it <= 0xffff_ffff / 6
+
+test "any label is read at any scale, in either direction" (
+  seed: u32,
+  scale: Scale,
+  is_backward: Bool,
+) {
+  var rng = random.new(seed), decoder = Decoder.new(1)
+  label = random_label(edit rng)
+  runs = draw(label).map(width => width * scale)
+  decoder.push_all(:dark, if is_backward { runs.reversed() } else { runs })
+  expect decoder.end_parcel() == :label(label)
+}
+
+fn votes_for(first_shade: Shade, widths: [u32]) -> Votes {
+  var decoder = Decoder.new()
+  decoder.push_all(first_shade, widths)
+  decoder.ring.flush(edit decoder.tally)
+  decoder.tally
+}
+
+test "a damaged sweep gives the same votes backward, and at another scale" (seed: u32) {
+  var rng = random.new(seed)
+  var runs = draw(random_label(edit rng)).map(width => width * 8 + u32(rng.below(3)))
+  for _ in 0..rng.below(5) {
+    at = rng.below(runs.size - 14)
+    runs.remove_range(at, at + 2 * rng.below(7))
+    runs[at] = u32(rng.below(50))
+  }
+
+  scale = u32(1 + rng.below(1_000_000))
+  expected = votes_for(:dark, runs).counts
+  expect votes_for(:dark, runs.reversed()).counts == expected
+  expect votes_for(:dark, runs.map(width => width * scale)).counts == expected
+}
+
+type Step = run(Shade, u32) | label_runs(u8) | end_sweep
+
+test "whatever came before a gap, the next parcel starts afresh" (steps: List<Step>) {
+  var decoder = Decoder.new(1)
+  for step in steps {
+    match step {
+      :run(shade, width) => decoder.push(shade, width)
+      :label_runs(count) => decoder.push_all(:dark, draw(second()).first_items(count))
+      :end_sweep => decoder.end_sweep()
+    }
+  }
+
+  _ = decoder.end_parcel()
+  decoder.sweep(first(), 1, 8)
+  expect decoder.end_parcel() == :no_barcode
+}
+
+test "it doesn't matter how the runs are split among calls" {
+  runs = draw(first())
+  for split in 0..=runs.size {
+    var decoder = Decoder.new(1)
+    for at, width in runs[..split] {
+      decoder.push(if at % 2 == 0 { :dark } else { :light }, width)
+    }
+
+    decoder.push_all(if split % 2 == 0 { :dark } else { :light }, runs[split..])
+    expect decoder.end_parcel() == :label(first())
+  }
+}
