@@ -1,0 +1,107 @@
+// A simulated scanner, for the demo, the tests and the benchmark. Lengths are in modules, with x
+// along the label and y up its bars.
+
+import random { Rng }
+import stitcher { Decoder, Label }
+
+const length = 206.0
+const height = 40.0
+
+// A blank sticker that hides the label from `left` to `right`, below `top`.
+pub data Cover { left: F64, right: F64, top: F64 }
+
+pub data Sticker {
+  label: Label,
+  tilt: F64 = 0.0,    // In degrees. Past 11, no sweep crosses every bar.
+  crease: F64 = 0.0,  // How much the label seems to stretch beyond a slanting crease.
+  cover: Cover? = none,
+  ink: F64 = 0.0,      // How much wider each bar is than it should be.
+  jitter: F64 = 0.05,  // The standard deviation of each edge's position.
+  ticks: F64 = 20.0,   // The scanner's units of width in one module.
+  pitch: F64 = 2.0,    // How far the label moves between sweeps.
+}
+
+// The sweeps of a beam that goes back and forth as the label passes. Each starts with a dark run.
+pub fn Sticker.sweeps(self, edit rng: Rng) -> List<List<u32>> {
+  slope = @tilt.to_radians().tan()
+  var sweeps = List<List<u32>>(), offset = min(0.0, -slope * length) + rng.float() * @pitch
+  while offset < height + max(0.0, -slope * length) {
+    var runs = @measure(@edges(offset, slope, edit rng), offset, edit rng)
+    if sweeps.size % 2 == 1 { runs.reverse() }
+    sweeps.push(runs)
+    offset += @pitch
+  }
+
+  sweeps
+}
+
+pub fn scan(edit decoder: Decoder, sweeps: [List<u32>]) {
+  for runs in sweeps {
+    decoder.push_all(:dark, runs)
+    decoder.end_sweep()
+  }
+}
+
+// Where each dark mark starts and ends, on the line y = offset + slope * x.
+fn Sticker.edges(self, offset: F64, slope: F64, edit rng: Rng) -> List<F64> {
+  var enters = 0.0, leaves = length
+  if slope != 0.0 {
+    (bottom, top) = (-offset / slope, (height - offset) / slope)
+    (enters, leaves) = (max(0.0, min(bottom, top)), min(length, max(bottom, top)))
+  }
+
+  var edges = clutter(enters - 90.0, enters - 1.0, edit rng), x = 0.0
+  for at, width in stitcher.draw(@label) {
+    (left, right) = (max(enters, x - @ink / 2.0), min(leaves, x + F64(width) + @ink / 2.0))
+    is_covered =
+      @cover is some(cover) and cover.left <= x < cover.right and offset + slope * x < cover.top
+    if at % 2 == 0 and left < right and not is_covered { edges.extend([left, right]) }
+    x += F64(width)
+  }
+
+  edges + clutter(leaves + 1.0, leaves + 90.0, edit rng)
+}
+
+// Other print on the parcel. Its marks are as wide as bars, and come right up to the label.
+fn clutter(from: F64, to: F64, edit rng: Rng) -> List<F64> {
+  var edges = List<F64>(), x = from + 3.0 * rng.float()
+  while x + 4.0 < to {
+    right = x + 0.5 + 3.5 * rng.float()
+    edges.extend([x, right])
+    x = right + 0.5 + 3.0 * rng.float()
+  }
+
+  edges
+}
+
+fn Sticker.measure(self, edges: [F64], offset: F64, edit rng: Rng) -> List<u32> {
+  crease_at = 40.0 + offset
+  var times = List<Int>()
+  for x in edges {
+    seen_at = x + @crease * max(0.0, x - crease_at) + @jitter * rng.normal()
+    times.push((seen_at * @ticks).round().to_int() else panic("a sticker's numbers are finite"))
+  }
+
+  times.sort()  // Jitter can swap two edges that are close together.
+  List.filled_by(times.size - 1, at => u32(times[at + 1] - times[at]))
+}
+
+pub fn random_label(edit rng: Rng) -> Label {
+  alphabet = "0123456789ABCDEFGHIJKLMNOPQRSTUVWXYZ-"
+  text = List.filled_by(13, _ => "{Char(alphabet[rng.below(alphabet.size)])}").join("")
+  Label.parse(text) catch _ { panic("the text is from the alphabet") }
+}
+
+// A label that's tilted too far for any one sweep, and is also creased, badly inked and partly
+// covered.
+pub fn battered(label: Label, edit rng: Rng) -> Sticker {
+  left = rng.float() * (length - 20.0)
+  Sticker {
+    label,
+    tilt: (12.0 + 6.0 * rng.float()) * if rng.chance(0.5) { 1.0 } else { -1.0 },
+    crease: 0.2 * rng.float() - 0.1,
+    cover: Cover { left, right: left + 20.0, top: 8.0 },
+    ink: 0.8 * rng.float() - 0.4,
+    ticks: 10.0 + 90.0 * rng.float(),
+  }
+}
