@@ -6,7 +6,9 @@
 // is, and characters are only measured where a guard says that they should be.
 
 import ./labels { Character }
-import ./symbols { Guard, Widths, half_size, recognize, recognize_guard, runs_per_symbol, total }
+import ./symbols {
+  Guard, Symbol, Widths, half_size, recognize, recognize_guard, runs_per_symbol, total,
+}
 import ./votes { Votes }
 
 pub type Shade = light | dark
@@ -75,10 +77,10 @@ fn Ring.read_fragment(
   side: Direction,
   edit votes: Votes,
 ) {
-  var characters: [Character; half_size] = [0; half_size], count = 0
+  var characters: [Character; half_size] = [0; half_size], count = 0, is_closed = false
   var last_total = total(@symbol_at(bar, sweep))
   for distance in 1..=half_size + 1 {
-    widths = @symbol_at(u8.wrap(Int(bar) + distance * runs_per_symbol * side * sweep), sweep)
+    widths = @symbol_at(neighbor(bar, distance * side, sweep), sweep)
     if not is_similar_size(total(widths), last_total) { break }
     last_total = total(widths)
     match recognize(widths) else { break } {
@@ -90,15 +92,28 @@ fn Ring.read_fragment(
       :guard(other) => {
         // Characters between two guards are left to the first, so that they only vote once.
         if side < 0 or count < half_size or Int(other) != Int(guard) + 1 { return }
+        is_closed = true
         break
       }
     }
+  }
+
+  // Where the beam leaves a label, part of a character and the print beside it can pass for another
+  // character. So the last one, which has no symbol after it to vouch for it, has to fit better.
+  if count > 0 and not is_closed {
+    tip = @symbol_at(neighbor(bar, count * side, sweep), sweep)
+    if not Symbol.character(characters[count - 1]).fits_closely(tip) { count -= 1 }
   }
 
   guard_position = Int(guard) * half_size
   for at in 0..count {
     votes.add(if side > 0 { guard_position + at } else { guard_position - 1 - at }, characters[at])
   }
+}
+
+// The first bar of the symbol that's `distance` symbols further along the label.
+fn neighbor(bar: u8, distance: Int, sweep: Direction) -> u8 {
+  u8.wrap(Int(bar) + distance * runs_per_symbol * sweep)
 }
 
 // The scale drifts across a bent or slanted label, but a jump of over a quarter from one symbol to

@@ -108,3 +108,13 @@ test "a label is read wherever it falls in the ring" {
     expect read(List.filled(blank, u32(1)) + draw(label()), blank % 2 == 0) == "11111111111111"
   }
 }
+
+test "a fragment's last character has to fit more closely than the others" {
+  var drawn = draw(label()).map(width => width * 10)
+  drawn[12] += 4  // This moves an edge in the second character by 0.4 modules.
+  drawn[13] -= 4
+  expect read(drawn[..18]) == "10000000000000"
+  expect read(drawn[..24]) == "11100000000000"
+  expect read(drawn[12..54]) == "00111110000000"
+  expect read(drawn[..54]) == "11111110000000"
+}

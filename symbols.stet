@@ -101,6 +101,19 @@ pub inline fn recognize_guard(widths: Widths) -> Guard? {
   if recognize(widths) is some(:guard(guard)) { guard } else { none }
 }
 
+// Whether each measured pair is within a third of a module of the symbol's. `recognize` allows
+// half of one.
+pub fn Symbol.fits_closely(self, widths: Widths) -> Bool {
+  pattern = @pattern()
+  whole = total(widths)
+  for at in 0..4 {
+    measured = modules_per_symbol * (Int(widths[at]) + widths[at + 1])
+    if 3 * (measured - (Int(pattern[at]) + pattern[at + 1]) * whole).abs() > whole { return false }
+  }
+
+  true
+}
+
 const min_pair = 2
 const max_pair = 9
 const signature_count = 8 * 8 * 8 * 8
