@@ -2,7 +2,7 @@
 
 import ./labels {
   Character, Characters, Label, Remainder, alphabet_size, label_size, next_remainder, passes_check,
-  passing_remainder,
+  passing_remainder, weighted_sum,
 }
 
 // A rival that has enough votes is only put down to misreads if it's outvoted by this many to one.
@@ -41,18 +41,76 @@ pub Outcome is Shown {
 pub type Votes { pub readonly min_votes: MinVotes, pub readonly counts: [Counts; label_size] }
 
 pub fn Votes.new(min_votes: MinVotes) -> Votes {
+  claim result.min_votes == min_votes
+  claim every counts in result.counts {
+    every count in counts { count == 0 }
+  }
+
   Votes { min_votes, counts: [[0; alphabet_size]; label_size] }
 }
 
 // A count stops at its largest value, since a parcel may stand under the scanner for ever.
 pub fn Votes.add(edit self, position: Position, character: Character) {
+  claim @min_votes == old @min_votes
+  claim every p: Position {
+    every c: Character {
+      @counts[p][c]
+        == min(65_535, (old @counts)[p][c] + if p == position and c == character { 1 } else { 0 })
+    }
+  }
+
   @counts[position][character] = @counts[position][character].saturating_add(1)
 }
 
+// Whether every one of these characters has enough votes at its position.
+pub spec fn Votes.supports(self, reading: Characters) -> Bool {
+  every p in 0..label_size { @counts[p][reading[p]] >= @min_votes }
+}
+
+pub spec fn Votes.is_complete(self, reading: Characters) -> Bool {
+  @supports(reading) and passes_check(reading)
+}
+
+// Whether no other character has enough votes anywhere.
+pub spec fn Votes.is_unopposed(self, reading: Characters) -> Bool {
+  every p in 0..label_size {
+    every c: Character { c == reading[p] or @counts[p][c] < @min_votes }
+  }
+}
+
 pub fn Votes.outcome(self) -> Outcome {
+  claim if result is :label(label) { @is_complete(label.characters) }
+  claim every a: Characters {
+    every b: Characters {
+      if a != b and @is_complete(a) and @is_complete(b) { result is :conflict }
+    }
+  }
+
+  // A parcel is never sent to another address than the one on its complete label.
+  claim every reading: Characters {
+    if @is_complete(reading) and result is :label(label) { label.characters == reading }
+  }
+
+  // A good label is never turned away without evidence against it.
+  claim every reading: Characters {
+    if @is_complete(reading) and @is_unopposed(reading) { result is :label(_) }
+  }
+
   var leaders: Characters = [0; label_size], missing = [false; label_size]
   var has_votes = false, has_rival = false, is_disputed = false
   for position, counts in @counts {
+    invariant every p in 0..position { missing[p] == (@counts[p][leaders[p]] < @min_votes) }
+    invariant every p in 0..position {
+      every c: Character { @counts[p][c] <= @counts[p][leaders[p]] }
+    }
+
+    invariant every p in 0..position { has_votes or @counts[p][leaders[p]] == 0 }
+    invariant has_rival == any p in 0..position {
+      any c: Character { c != leaders[p] and @counts[p][c] >= @min_votes }
+    }
+
+    invariant has_rival or not is_disputed
+
     (leader, rival_votes) = rank(counts)
     leaders[position] = leader
     missing[position] = counts[leader] < @min_votes
@@ -75,6 +133,10 @@ pub fn Votes.outcome(self) -> Outcome {
 
 // Returns the character with the most votes, and the most votes that any other has.
 fn rank(counts: Counts) -> (Character, u16) {
+  claim every c: Character { c == result.0 or counts[c] <= result.1 }
+  claim result.1 <= counts[result.0]
+  claim result.1 == 0 or any c: Character { c != result.0 and counts[c] == result.1 }
+
   var leader: Character = 0, rival_votes: u16 = 0
   for character in 1..alphabet_size {
     rival_votes = max(rival_votes, min(counts[character], counts[leader]))
@@ -90,21 +152,120 @@ type Readings = [u8; alphabet_size]
 // There may be 37^14 ways to choose among the characters that have enough votes. But readings that
 // reach the same remainder pass or fail together from then on, so they're counted together.
 fn Votes.has_two_labels(self) -> Bool {
-  var readings: Readings = [0; alphabet_size]
-  readings[0] = 1
-  for counts in @counts { readings = extended(readings, counts, @min_votes) }
-  readings[passing_remainder] >= 2
-}
-
-fn extended(readings: Readings, counts: Counts, min_votes: MinVotes) -> Readings {
-  var longer: Readings = [0; alphabet_size]
-  for character in 0..alphabet_size {
-    if counts[character] < min_votes { continue }
-    for remainder in 0..alphabet_size {
-      next = next_remainder(remainder, Character(character))
-      longer[next] = u8(min(2, Int(longer[next]) + readings[remainder]))
+  claim every a: Characters {
+    every b: Characters {
+      if a != b and @is_complete(a) and @is_complete(b) { result }
     }
   }
 
+  var readings: Readings = [0; alphabet_size]
+  readings[0] = 1
+  for position, counts in @counts {
+    invariant every a: Characters {
+      every b: Characters { @are_counted(a, b, readings, position) }
+    }
+
+    longer = extended(readings, counts, @min_votes)
+    prove every a: Characters {
+      every b: Characters { @are_counted(a, b, longer, position + 1) }
+    } by {
+      stay_counted(self, a, b, readings, longer, position)
+    }
+
+    readings = longer
+  }
+
+  readings[passing_remainder] >= 2
+}
+
+// Goes on by one position, which has these counts.
+fn extended(readings: Readings, counts: Counts, min_votes: MinVotes) -> Readings {
+  claim carries(readings, result, counts, min_votes, alphabet_size)
+
+  var longer: Readings = [0; alphabet_size]
+  for character in 0..alphabet_size {
+    invariant carries(readings, longer, counts, min_votes, character)
+
+    if counts[character] >= min_votes { add_readings(edit longer, readings, Character(character)) }
+  }
+
   longer
+}
+
+fn add_readings(edit longer: Readings, readings: Readings, character: Character) {
+  claim every r: Remainder { longer[r] >= min(2, (old longer)[r]) }
+  claim every r: Remainder {
+    longer[next_remainder(r, character)]
+      >= min(2, (old longer)[next_remainder(r, character)] + readings[r])
+  }
+
+  for remainder in 0..alphabet_size {
+    invariant every r: Remainder { longer[r] >= min(2, (old longer)[r]) }
+    invariant every r in 0..remainder {
+      longer[next_remainder(r, character)]
+        >= min(2, (old longer)[next_remainder(r, character)] + readings[r])
+    }
+
+    next = next_remainder(remainder, character)
+    longer[next] = u8(min(2, Int(longer[next]) + readings[remainder]))
+  }
+}
+
+// Whether `readings` counts the first `size` characters of a, and those of b too if they're
+// different but have the same remainder. It says nothing unless both have enough votes.
+spec fn Votes.are_counted(
+  self,
+  a: Characters,
+  b: Characters,
+  readings: Readings,
+  size: Int,
+) -> Bool {
+  remainder = weighted_sum(a, size) % 37
+  are_two = remainder == weighted_sum(b, size) % 37
+    and any p in 0..label_size { p < size and a[p] != b[p] }
+  not (@supports(a) and @supports(b)) or readings[remainder] >= if are_two { 2 } else { 1 }
+}
+
+// Whether `longer` counts each of `readings` followed by each of the first `done` characters of the
+// alphabet that has enough votes.
+spec fn carries(
+  readings: Readings,
+  longer: Readings,
+  counts: Counts,
+  min_votes: MinVotes,
+  done: Int,
+) -> Bool {
+  every c: Character {
+    every r: Remainder {
+      if c < done and counts[c] >= min_votes {
+        longer[next_remainder(r, c)] >= min(2, readings[r]) and every d: Character {
+          every s: Remainder {
+            if d < c and counts[d] >= min_votes and next_remainder(s, d) == next_remainder(r, c) {
+              longer[next_remainder(r, c)] >= min(2, readings[r] + readings[s])
+            }
+          }
+        }
+      }
+    }
+  }
+}
+
+proof fn stay_counted(
+  votes: Votes,
+  a: Characters,
+  b: Characters,
+  readings: Readings,
+  longer: Readings,
+  at: Position,
+) {
+  require votes.are_counted(a, b, readings, at), votes.are_counted(b, a, readings, at)
+  require carries(readings, longer, votes.counts[at], votes.min_votes, alphabet_size)
+
+  claim votes.are_counted(a, b, longer, at + 1)
+
+  r = weighted_sum(a, at) % 37
+  s = weighted_sum(b, at) % 37
+  prove weighted_sum(a, at + 1) % 37 == next_remainder(r, a[at])
+  prove weighted_sum(b, at + 1) % 37 == next_remainder(s, b[at])
+  prove if a[at] == b[at] and next_remainder(r, a[at]) == next_remainder(s, b[at]) { r == s }
 }
