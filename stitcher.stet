@@ -3,6 +3,7 @@
 
 pub module
 
+import cost
 import ./fragments { Ring }
 import ./labels
 import ./symbols
@@ -16,18 +17,31 @@ pub type Outcome = votes.Outcome
 
 // Reads one scanner's stream, a parcel at a time. It's about 2 KB, and owns no other memory.
 pub type Decoder { ring: Ring, tally: Votes }
+  claim every pub method { @tally.min_votes == old @tally.min_votes }
 
 // `min_votes` is how many times each character has to be read.
 pub fn Decoder.new(min_votes: MinVotes = 2) -> Decoder {
+  claim result.tally.min_votes == min_votes
+
   Decoder { ring: Ring.new(), tally: Votes.new(min_votes) }
 }
 
 // Takes the next run, with its width in any unit. Shades should alternate. A repeated shade or a
 // width of 0 is taken as a glitch, and no fragment is read across it.
-pub fn Decoder.push(edit self, shade: Shade, width: u32) { @ring.push(shade, width, edit @tally) }
+pub fn Decoder.push(edit self, shade: Shade, width: u32) {
+  claim never panics
+  claim never allocates
+  claim cost.steps() <= 1000
+
+  @ring.push(shade, width, edit @tally)
+}
 
 // Takes several runs, whose shades alternate from `first`. They needn't be a whole sweep.
 pub fn Decoder.push_all(edit self, first: Shade, widths: [u32]) {
+  claim never panics
+  claim never allocates
+  claim cost.steps() <= 1000 * widths.size
+
   var is_dark = first == :dark
   for width in widths {
     @ring.push(if is_dark { :dark } else { :light }, width, edit @tally)
@@ -36,10 +50,24 @@ pub fn Decoder.push_all(edit self, first: Shade, widths: [u32]) {
 }
 
 // Says that the beam has finished a sweep, so that the next one's runs aren't taken to continue it.
-pub fn Decoder.end_sweep(edit self) { @ring.cut(edit @tally) }
+pub fn Decoder.end_sweep(edit self) {
+  claim never panics
+  claim never allocates
+  claim cost.steps() <= 500
+
+  @ring.cut(edit @tally)
+}
 
 // Signals the gap after a parcel. Returns what was read on it, and forgets all that was seen.
 pub fn Decoder.end_parcel(edit self) -> Outcome {
+  claim never panics
+  claim never allocates
+  claim cost.steps() <= 50_000
+  claim Votes.outcome returned result
+
+  // Nothing is carried across the gap.
+  claim identical(self, Decoder.new(old @tally.min_votes))
+
   @ring.flush(edit @tally)
   outcome = @tally.outcome()
   self = Decoder.new(@tally.min_votes)
