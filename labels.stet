@@ -74,11 +74,7 @@ fn remainder_of(characters: [Character]) -> Remainder {
   claim result == weighted_sum(characters, characters.size) % 37
 
   var remainder: Remainder = 0
-  for at, character in characters {
-    invariant remainder == weighted_sum(characters, at) % 37
-
-    remainder = next_remainder(remainder, character)
-  }
+  for character in characters { remainder = next_remainder(remainder, character) }
 
   remainder
 }

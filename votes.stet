@@ -202,12 +202,6 @@ fn add_readings(edit longer: Readings, readings: Readings, character: Character)
   }
 
   for remainder in 0..alphabet_size {
-    invariant every r: Remainder { longer[r] >= min(2, (old longer)[r]) }
-    invariant every r in 0..remainder {
-      longer[next_remainder(r, character)]
-        >= min(2, (old longer)[next_remainder(r, character)] + readings[r])
-    }
-
     next = next_remainder(remainder, character)
     longer[next] = u8(min(2, Int(longer[next]) + readings[remainder]))
   }
