@@ -13,3 +13,13 @@ SPEC.md is a brief, so these were decided here.
 4. A label whose pieces were all seen often enough, with nothing against them, is reported.
 5. A sweep gives the same votes in either direction and at any scale, and votes once for each character that it crosses.
 6. No stream can crash the decoder, make it allocate, or make one run take more than a fixed amount of work.
+
+## Other rules
+- A repeated shade or a width of 0 is taken as a glitch. No fragment is read across it.
+- Characters vote only if an unbroken row of them reaches a guard, so those between two damaged spots don't.
+- A row doesn't vote at all if it shows a guard too soon, too late or out of order, as a fold can make it.
+- A row ends where a symbol is over a quarter wider than its neighbor.
+- A row's last character has to fit within a third of a module, where the others get half of one.
+- Two copies of the same label aren't a conflict, and their votes add up.
+- The check character only accepts or rejects the leading characters. It never chooses among rivals, or fills in a missing one.
+- A count stops at 65,535 votes.
