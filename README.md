@@ -72,6 +72,6 @@ Characters are 0-9, A-Z and `-`, and the check is ISO 7064 MOD 37-2, with `-` fo
 - A label is reported only if each of its characters has enough votes in the table, and its check character passes.
 - If the table has enough votes for two different labels that pass the check, the outcome is a conflict. If it has enough for one, no other label is reported.
 - A label that has enough votes everywhere and passes the check is reported, if no other character has enough.
-- No stream makes the decoder panic. The work for a run, the end of a sweep and a gap each has a fixed limit. The compiler also checks that none of them allocates.
+- No stream makes the decoder panic. Every call to it ends, and pushing a run looks up at most 34 symbols. The compiler also checks that no such call allocates.
 
-Turning runs into votes is only tested: against a plain reader, on every stretch of a label in both directions, at random scales, and on simulated parcels. So are which failure reason is given in all other cases, the 4 to 1 rule, drawing and printing a label, and the patterns' tolerance of misplaced edges. `Label.parse` checks the check character that it works out on every call. It has never been tried on a real scanner.
+Turning runs into votes is only tested: against a plain reader, on every stretch of a label in both directions, at random scales, and on simulated parcels. So are which failure reason is given in all other cases, the 4 to 1 rule, drawing and printing a label, and the patterns' tolerance of misplaced edges. The rest of a run's work is in loops of a fixed length, which no claim counts. `Label.parse` checks the check character that it works out on every call. The package has never been tried on a real scanner.

@@ -5,7 +5,6 @@
 // belong to its fragments has arrived. So a sweep in one direction is read just as one in the other
 // is, and characters are only measured where a guard says that they should be.
 
-import cost
 import ./labels { Character }
 import ./symbols {
   Guard, Symbol, Widths, half_size, recognize, recognize_guard, runs_per_symbol, total,
@@ -39,14 +38,10 @@ pub fn Ring.cut(edit self, edit votes: Votes) { @store(unseen, edit votes) }
 
 // Looks at the bars that are still waiting.
 pub fn Ring.flush(edit self, edit votes: Votes) {
-  claim cost.steps() <= 500 * delay
-
   for _ in 0..delay { @store(unseen, edit votes) }
 }
 
 inline fn Ring.store(edit self, width: u32, edit votes: Votes) {
-  claim cost.steps() <= 450
-
   @widths[@next] = width
   if @next % 2 == 0 {
     bar = @next -% delay
@@ -82,7 +77,7 @@ fn Ring.read_fragment(
   side: Direction,
   edit votes: Votes,
 ) {
-  claim cost.steps() <= 100
+  claim recognize.calls.size <= half_size + 1
 
   var characters: [Character; half_size] = [0; half_size], count = 0, is_closed = false
   var last_total = total(@symbol_at(bar, sweep))

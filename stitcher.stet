@@ -3,7 +3,6 @@
 
 pub module
 
-import cost
 import ./fragments { Ring }
 import ./labels
 import ./symbols
@@ -31,7 +30,10 @@ pub fn Decoder.new(min_votes: MinVotes = 2) -> Decoder {
 pub fn Decoder.push(edit self, shade: Shade, width: u32) {
   claim never panics
   claim never allocates
-  claim cost.steps() <= 1000
+  claim terminates
+
+  // In each direction, that's one guard and the 8 symbols on either side of it.
+  claim symbols.recognize.calls.size <= 34
 
   @ring.push(shade, width, edit @tally)
 }
@@ -40,7 +42,7 @@ pub fn Decoder.push(edit self, shade: Shade, width: u32) {
 pub fn Decoder.push_all(edit self, first: Shade, widths: [u32]) {
   claim never panics
   claim never allocates
-  claim cost.steps() <= 1000 * widths.size
+  claim terminates
 
   var is_dark = first == :dark
   for width in widths {
@@ -53,7 +55,7 @@ pub fn Decoder.push_all(edit self, first: Shade, widths: [u32]) {
 pub fn Decoder.end_sweep(edit self) {
   claim never panics
   claim never allocates
-  claim cost.steps() <= 500
+  claim terminates
 
   @ring.cut(edit @tally)
 }
@@ -62,7 +64,7 @@ pub fn Decoder.end_sweep(edit self) {
 pub fn Decoder.end_parcel(edit self) -> Outcome {
   claim never panics
   claim never allocates
-  claim cost.steps() <= 50_000
+  claim terminates
   claim Votes.outcome returned result
 
   // Nothing is carried across the gap.

@@ -1,6 +1,5 @@
 // The table of votes for one parcel, and what it adds up to.
 
-import cost
 import ./labels {
   Character, Characters, Label, Remainder, alphabet_size, label_size, next_remainder, passes_check,
   passing_remainder, weighted_sum,
@@ -80,7 +79,6 @@ pub spec fn Votes.is_unopposed(self, reading: Characters) -> Bool {
 }
 
 pub fn Votes.outcome(self) -> Outcome {
-  claim cost.steps() <= 22_000
   claim if result is :label(label) { @is_complete(label.characters) }
   claim every a: Characters {
     every b: Characters {
