@@ -1,4 +1,6 @@
 import random
+import ./demo/conveyor { Sticker }
+import ./tests/plain { Event }
 
 fn first() -> Label { Label.parse("PKG-0042-ZQ7X") }
 fn second() -> Label { Label.parse("1Z999AA101234") }
@@ -132,4 +134,120 @@ test "it doesn't matter how the runs are split among calls" {
     decoder.push_all(if split % 2 == 0 { :dark } else { :light }, runs[split..])
     expect decoder.end_parcel() == :label(first())
   }
+}
+
+fn alternating(widths: [u32]) -> List<Event> {
+  List.filled_by(widths.size, at => Event.run(if at % 2 == 0 { :dark } else { :light }, widths[at]))
+}
+
+// Makes the decoder's own calls, and returns its table. It gives `push_all` up to `batch` runs at a
+// time, or uses `push` if that's 0.
+fn decoder_counts(events: [Event], batch: Int) -> plain.Counts {
+  var decoder = Decoder.new(), first_shade = Shade.dark, waiting = List<u32>()
+  for at, event in events {
+    match event {
+      :end_sweep => decoder.end_sweep()
+      :run(shade, width) if batch == 0 => decoder.push(shade, width)
+      :run(shade, width) => {
+        if waiting.is_empty() { first_shade = shade }
+        waiting.push(width)
+        alternates = events.get(at + 1) is some(:run(next, _)) and next != shade
+        if waiting.size == batch or not alternates {
+          decoder.push_all(first_shade, waiting)
+          decoder.push_all(first_shade, [])
+          waiting.clear()
+        }
+      }
+    }
+  }
+
+  decoder.ring.flush(edit decoder.tally)
+  decoder.tally.counts
+}
+
+test "a label isn't read across the end of a sweep, a width of 0 or a repeated shade" {
+  runs = alternating(draw(first()))
+  batch = each(0, 200)
+  for at in 1..runs.size - 2 {
+    var breaks: List<List<Event>> = [[:end_sweep], [runs[at - 1]]]
+    for shade in Shade.all { breaks.push([:run(shade, 0)]) }
+    for shade in Shade.all { breaks.push([:run(shade, 0), :run(opposite(shade), 0)]) }
+
+    // Each comes between two runs, and then in place of one, which a decoder mustn't make up.
+    for interruption in breaks {
+      for lost in 0..2 {
+        events = runs[..at] + interruption + runs[at + lost..]
+        expect decoder_counts(events, batch) == plain.counts(events)
+      }
+    }
+  }
+}
+
+fn opposite(shade: Shade) -> Shade {
+  if shade == :dark { :light } else { :dark }
+}
+
+test "two sweeps that would join into a whole label don't" {
+  runs = draw(first())
+  cut = each(20, 21)  // The first sweep ends on a space, or on a bar, of the third character.
+  var decoder = Decoder.new(1)
+  decoder.push_all(:dark, runs[..cut])
+  decoder.end_sweep()
+  decoder.push_all(if cut % 2 == 0 { :dark } else { :light }, runs[cut..])
+  expect "{decoder.end_parcel()}" == "incomplete ..?..........."
+}
+
+test "the decoder votes as the plain reader does on battered labels" {
+  var rng = random.new(3)
+  jitter = each(0.05, 0.15, 0.25)
+  for _ in 0..4 {
+    sticker = conveyor.battered(conveyor.random_label(edit rng), edit rng)
+    sweeps = Sticker { ..sticker, jitter }.sweeps(edit rng)
+    events = sweeps.flat_map(sweep => alternating(sweep) + [Event.end_sweep])
+    expect decoder_counts(events, 1000) == plain.counts(events)
+  }
+}
+
+// Forty symbols in any order, whose scale wanders, with a stray mark now and then.
+fn jumble(edit rng: random.Rng) -> List<Event> {
+  var runs = List<u32>(), scale: u32 = 10
+  for _ in 0..40 {
+    if rng.chance(0.1) { scale = u32(8 + rng.below(6)) }
+    if rng.chance(0.05) { runs.extend([u32(rng.below(30)), u32(rng.below(30))]) }
+    code = if rng.chance(0.2) { 37 + rng.below(3) } else { rng.below(37) }
+    for width in plain.patterns[code] { runs.push(width * scale + u32(rng.below(4))) }
+  }
+
+  alternating(runs + [scale])
+}
+
+test "the decoder votes as the plain reader does on symbols in any order" (seed: u32) {
+  var rng = random.new(seed)
+  events = jumble(edit rng)
+  expect decoder_counts(events, 0) == plain.counts(events)
+}
+
+test "the decoder votes as the plain reader does on broken sweeps" (seed: u32, batch: u8) {
+  var rng = random.new(seed), events = List<Event>()
+  for _ in 0..3 {
+    var sweep = jumble(edit rng)
+    if rng.chance(0.5) { sweep.reverse() }
+    events.extend(sweep[rng.below(8)..sweep.size - rng.below(8)])  // Either end may be light.
+    if rng.chance(0.8) { events.push(:end_sweep) }
+  }
+
+  for _ in 0..rng.below(20) {
+    at = rng.below(events.size)
+    shade = Shade.all[rng.below(2)]
+    match rng.below(4) {
+      0 => events.insert(at, :end_sweep)
+      1 => events.insert(at, :run(shade, 0))
+      2 => events.insert(at, :run(shade, u32(rng.below(30))))
+      else => { _ = events.remove(at) }
+    }
+  }
+
+  expected = plain.counts(events)
+  expect decoder_counts(events, 0) == expected
+  expect decoder_counts(events, Int(batch)) == expected
 }

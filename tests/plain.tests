@@ -1,19 +1,21 @@
-// Compares the ring with a plain reader, which holds a whole sweep, measures every symbol against
-// every pattern, and only then looks for guards. The two share nothing but the patterns.
+// A plain reader, which stitcher.tests compares the decoder with. It holds a whole sweep, measures
+// every symbol against every pattern, and only then looks for guards. The two share nothing but the
+// patterns.
 
-import random
-import ../demo/conveyor { Sticker }
-import ../fragments { Ring }
+import ../fragments { Shade }
 import ../symbols
-import ../votes { Votes }
+
+// What a scanner reports during one parcel.
+pub type Event = run(Shade, u32) | end_sweep
+
+pub type Counts = [[u16; 37]; 14]
 
 // Codes 0 to 36 are the characters, and 37, 38 and 39 are the start, middle and end guards.
-const patterns: List<[u32; 6]> = symbols.all_symbols().map(symbol => symbol.pattern())
+pub const patterns: List<[u32; 6]> = symbols.all_symbols().map(symbol => symbol.pattern())
 
 data Seen { code: Int, size: Int, is_close: Bool }
 
 fn see(runs: [u32]) -> Seen? {
-  if runs.has(0) { return none }
   size = runs.sum(width => Int(width))
   for code, pattern in patterns {
     var fits = true, is_close = true
@@ -63,7 +65,7 @@ fn first_position(before: Int?, count: Int, after: Int?) -> Int? {
   }
 }
 
-fn vote(row: [Seen], edit counts: [[u16; 37]; 14]) {
+fn vote(row: [Seen], edit counts: Counts) {
   var from = 0
   for to in 0..=row.size {
     if to < row.size and row[to].code < 37 { continue }
@@ -80,53 +82,32 @@ fn vote(row: [Seen], edit counts: [[u16; 37]; 14]) {
   }
 }
 
-// Each sweep starts and ends with a dark run.
-fn plain_counts(sweeps: [List<u32>]) -> [[u16; 37]; 14] {
-  var counts = [[u16(0); 37]; 14]
-  for sweep in sweeps {
-    for runs in [sweep, sweep.reversed()] {
-      for first_bar in [0, 2, 4] {
-        for row in rows(runs, first_bar) { vote(row, edit counts) }
+// Splits the runs wherever a sweep ends, a width is 0 or a shade is repeated.
+fn stretches(events: [Event]) -> List<List<(Shade, u32)>> {
+  var found: List<List<(Shade, u32)>> = [[]]
+  for event in events {
+    match event {
+      :end_sweep | :run(_, 0) => found.push([])
+      :run(shade, width) => {
+        if found[found.size - 1].last() is some(last) and last.0 == shade { found.push([]) }
+        found[found.size - 1].push((shade, width))
       }
     }
   }
 
-  counts
+  found
 }
 
-fn ring_counts(sweeps: [List<u32>]) -> [[u16; 37]; 14] {
-  var ring = Ring.new(), votes = Votes.new(1)
-  for sweep in sweeps {
-    for at, width in sweep {
-      ring.push(if at % 2 == 0 { :dark } else { :light }, width, edit votes)
+pub fn counts(events: [Event]) -> Counts {
+  var table = [[u16(0); 37]; 14]
+  for stretch in stretches(events) {
+    for runs in [stretch, stretch.reversed()] {
+      for first, (shade, _) in runs.first_items(6) {
+        if shade == :light { continue }
+        for row in rows(runs.map(run => run.1), first) { vote(row, edit table) }
+      }
     }
-
-    ring.cut(edit votes)
   }
 
-  ring.flush(edit votes)
-  votes.counts
-}
-
-test "the ring votes as the plain reader does on battered labels" {
-  var rng = random.new(3)
-  jitter = each(0.05, 0.15, 0.25)
-  for _ in 0..4 {
-    sticker = conveyor.battered(conveyor.random_label(edit rng), edit rng)
-    sweeps = Sticker { ..sticker, jitter }.sweeps(edit rng)
-    expect ring_counts(sweeps) == plain_counts(sweeps)
-  }
-}
-
-test "the ring votes as the plain reader does on symbols in any order" (seed: u32) {
-  var rng = random.new(seed), runs = List<u32>(), scale: u32 = 10
-  for _ in 0..40 {
-    if rng.chance(0.1) { scale = u32(8 + rng.below(6)) }
-    if rng.chance(0.05) { runs.extend([u32(rng.below(30)), u32(rng.below(30))]) }
-    code = if rng.chance(0.2) { 37 + rng.below(3) } else { rng.below(37) }
-    for width in patterns[code] { runs.push(width * scale + u32(rng.below(4))) }
-  }
-
-  runs.push(scale)
-  expect ring_counts([runs]) == plain_counts([runs])
+  table
 }
