@@ -78,6 +78,36 @@ pub spec fn Votes.is_unopposed(self, reading: Characters) -> Bool {
   }
 }
 
+pub spec fn Votes.is_empty(self) -> Bool {
+  every p in 0..label_size {
+    every c: Character { @counts[p][c] == 0 }
+  }
+}
+
+pub spec fn Votes.has_enough_at(self, position: Position) -> Bool {
+  any c: Character { @counts[position][c] >= @min_votes }
+}
+
+pub spec fn Votes.has_enough_everywhere(self) -> Bool {
+  every p in 0..label_size { @has_enough_at(p) }
+}
+
+// Whether a character has enough votes, and leads by 4 to 1 every rival that has enough too.
+pub spec fn Votes.wins(self, position: Position, character: Character) -> Bool {
+  counts = @counts[position]
+  counts[character] >= @min_votes and every rival: Character {
+    rival == character or counts[rival] < @min_votes or counts[character] >= 4 * counts[rival]
+  }
+}
+
+pub spec fn Votes.has_winner_at(self, position: Position) -> Bool {
+  any c: Character { @wins(position, c) }
+}
+
+pub spec fn Votes.settles_on(self, reading: Characters) -> Bool {
+  every p in 0..label_size { @wins(p, reading[p]) }
+}
+
 pub fn Votes.outcome(self) -> Outcome {
   claim if result is :label(label) { @is_complete(label.characters) }
   claim every a: Characters {
@@ -96,6 +126,29 @@ pub fn Votes.outcome(self) -> Outcome {
     if @is_complete(reading) and @is_unopposed(reading) { result is :label(_) }
   }
 
+  claim (result is :no_barcode) == @is_empty()
+  claim (result is :incomplete(_)) == (not @is_empty() and not @has_enough_everywhere())
+  claim if result is :incomplete(missing) {
+    every p in 0..label_size { missing[p] == not @has_enough_at(p) }
+  }
+
+  // Short of a conflict, the 4 to 1 rule picks the characters, and the check only judges them.
+  claim if @has_enough_everywhere() and result is not :conflict {
+    (result is :disputed) == any p in 0..label_size { not @has_winner_at(p) }
+  }
+
+  claim every reading: Characters {
+    if @settles_on(reading) and result is not :conflict {
+      if passes_check(reading) {
+        result is :label(label) and label.characters == reading
+      } else {
+        result is :bad_check
+      }
+    }
+  }
+
+  claim if result is :label(label) { @settles_on(label.characters) }
+
   var leaders: Characters = [0; label_size], missing = [false; label_size]
   var has_votes = false, has_rival = false, is_disputed = false
   for position, counts in @counts {
@@ -104,12 +157,13 @@ pub fn Votes.outcome(self) -> Outcome {
       every c: Character { @counts[p][c] <= @counts[p][leaders[p]] }
     }
 
-    invariant every p in 0..position { has_votes or @counts[p][leaders[p]] == 0 }
+    invariant has_votes == any p in 0..position { @counts[p][leaders[p]] > 0 }
     invariant has_rival == any p in 0..position {
       any c: Character { c != leaders[p] and @counts[p][c] >= @min_votes }
     }
 
     invariant has_rival or not is_disputed
+    invariant is_disputed == any p in 0..position { not missing[p] and not @wins(p, leaders[p]) }
 
     (leader, rival_votes) = rank(counts)
     leaders[position] = leader
