@@ -71,6 +71,12 @@ pub spec fn Votes.is_complete(self, reading: Characters) -> Bool {
   @supports(reading) and passes_check(reading)
 }
 
+pub spec fn Votes.has_conflict(self) -> Bool {
+  any a: Characters {
+    any b: Characters { a != b and @is_complete(a) and @is_complete(b) }
+  }
+}
+
 // Whether no other character has enough votes anywhere.
 pub spec fn Votes.is_unopposed(self, reading: Characters) -> Bool {
   every p in 0..label_size {
@@ -110,11 +116,7 @@ pub spec fn Votes.settles_on(self, reading: Characters) -> Bool {
 
 pub fn Votes.outcome(self) -> Outcome {
   claim if result is :label(label) { @is_complete(label.characters) }
-  claim every a: Characters {
-    every b: Characters {
-      if a != b and @is_complete(a) and @is_complete(b) { result is :conflict }
-    }
-  }
+  claim (result is :conflict) == @has_conflict()
 
   // A parcel is never sent to another address than the one on its complete label.
   claim every reading: Characters {
@@ -206,24 +208,27 @@ type Readings = [u8; alphabet_size]
 // There may be 37^14 ways to choose among the characters that have enough votes. But readings that
 // reach the same remainder pass or fail together from then on, so they're counted together.
 fn Votes.has_two_labels(self) -> Bool {
-  claim every a: Characters {
-    every b: Characters {
-      if a != b and @is_complete(a) and @is_complete(b) { result }
-    }
-  }
+  claim result == @has_conflict()
 
   var readings: Readings = [0; alphabet_size]
   readings[0] = 1
+  prove @leads_to([0; label_size], 0, 0)
   for position, counts in @counts {
     invariant every a: Characters {
       every b: Characters { @are_counted(a, b, readings, position) }
     }
+
+    invariant every r: Remainder { @are_real(readings[r], r, position) }
 
     longer = extended(readings, counts, @min_votes)
     prove every a: Characters {
       every b: Characters { @are_counted(a, b, longer, position + 1) }
     } by {
       stay_counted(self, a, b, readings, longer, position)
+    }
+
+    prove every r: Remainder { @are_real(longer[r], r, position + 1) } by {
+      stay_real(self, readings, longer, r, position)
     }
 
     readings = longer
@@ -235,10 +240,16 @@ fn Votes.has_two_labels(self) -> Bool {
 // Goes on by one position, which has these counts.
 fn extended(readings: Readings, counts: Counts, min_votes: MinVotes) -> Readings {
   claim carries(readings, result, counts, min_votes, alphabet_size)
+  claim every r: Remainder {
+    is_earned(result[r], r, readings, counts, min_votes, alphabet_size)
+  }
 
   var longer: Readings = [0; alphabet_size]
   for character in 0..alphabet_size {
     invariant carries(readings, longer, counts, min_votes, character)
+    invariant every r: Remainder {
+      is_earned(longer[r], r, readings, counts, min_votes, character)
+    }
 
     if counts[character] >= min_votes { add_readings(edit longer, readings, Character(character)) }
   }
@@ -253,7 +264,25 @@ fn add_readings(edit longer: Readings, readings: Readings, character: Character)
       >= min(2, (old longer)[next_remainder(r, character)] + readings[r])
   }
 
+  claim every r: Remainder {
+    longer[r] <= (old longer)[r] + readings[previous_remainder(r, character)]
+  }
+
   for remainder in 0..alphabet_size {
+    invariant every r: Remainder {
+      longer[r]
+        <= (old longer)[r]
+          + if previous_remainder(r, character) < remainder {
+            readings[previous_remainder(r, character)]
+          } else {
+            0
+          }
+    }
+
+    prove previous_remainder(next_remainder(remainder, character), character) == remainder by {
+      cases remainder
+    }
+
     next = next_remainder(remainder, character)
     longer[next] = u8(min(2, Int(longer[next]) + readings[remainder]))
   }
@@ -316,4 +345,97 @@ proof fn stay_counted(
   prove weighted_sum(a, at + 1) % 37 == next_remainder(r, a[at])
   prove weighted_sum(b, at + 1) % 37 == next_remainder(s, b[at])
   prove if a[at] == b[at] and next_remainder(r, a[at]) == next_remainder(s, b[at]) { r == s }
+}
+
+// The remainder that `character` turns into this one. Multiplying by 19 halves it, modulo 37.
+spec fn previous_remainder(remainder: Remainder, character: Character) -> Remainder {
+  claim next_remainder(result, character) == remainder
+
+  (19 * (remainder - character)).floor_mod(37)
+}
+
+// Whether the first `size` characters of a reading have enough votes, and lead to this remainder.
+spec fn Votes.leads_to(self, reading: Characters, size: Int, remainder: Remainder) -> Bool {
+  weighted_sum(reading, size) % 37 == remainder
+    and every p in 0..label_size { p >= size or @counts[p][reading[p]] >= @min_votes }
+}
+
+spec fn differ_before(a: Characters, b: Characters, size: Int) -> Bool {
+  any p in 0..label_size { p < size and a[p] != b[p] }
+}
+
+// Whether at least `count` readings of `size` characters really lead to this remainder.
+spec fn Votes.are_real(self, count: u8, remainder: Remainder, size: Int) -> Bool {
+  (count < 1 or any a: Characters { @leads_to(a, size, remainder) })
+    and (count < 2 or any a: Characters {
+      any b: Characters {
+        differ_before(a, b, size)
+          and @leads_to(a, size, remainder)
+          and @leads_to(b, size, remainder)
+      }
+    })
+}
+
+// Whether `count` is no more than the ways to reach this remainder from `readings`, by one of the
+// first `done` characters of the alphabet.
+spec fn is_earned(
+  count: u8,
+  remainder: Remainder,
+  readings: Readings,
+  counts: Counts,
+  min_votes: MinVotes,
+  done: Int,
+) -> Bool {
+  count == 0 or any c: Character {
+    ways = readings[previous_remainder(remainder, c)]
+    c < done
+      and counts[c] >= min_votes
+      and ways >= 1
+      and (count < 2 or ways >= 2 or any d: Character {
+        d < c and counts[d] >= min_votes and readings[previous_remainder(remainder, d)] >= 1
+      })
+  }
+}
+
+spec fn with_character(reading: Characters, at: Position, character: Character) -> Characters {
+  claim every p in 0..label_size {
+    result[p] == if p == at { character } else { reading[p] }
+  }
+
+  var changed = reading
+  changed[at] = character
+  changed
+}
+
+proof fn same_sum(a: Characters, b: Characters, size: Int) {
+  require not differ_before(a, b, size)
+  claim weighted_sum(a, size) == weighted_sum(b, size)
+
+  if size > 0 { same_sum(a, b, size - 1) }
+}
+
+proof fn goes_on(votes: Votes, a: Characters, at: Position, c: Character, remainder: Remainder) {
+  require votes.leads_to(a, at, previous_remainder(remainder, c)),
+    votes.counts[at][c] >= votes.min_votes
+  claim votes.leads_to(with_character(a, at, c), at + 1, remainder)
+
+  same_sum(a, with_character(a, at, c), at)
+}
+
+proof fn stay_real(votes: Votes, readings: Readings, longer: Readings, r: Remainder, at: Position) {
+  require every s: Remainder { votes.are_real(readings[s], s, at) }
+  require is_earned(longer[r], r, readings, votes.counts[at], votes.min_votes, alphabet_size)
+
+  claim votes.are_real(longer[r], r, at + 1)
+
+  prove every c: Character {
+    every a: Characters {
+      if votes.counts[at][c] >= votes.min_votes
+          and votes.leads_to(a, at, previous_remainder(r, c)) {
+        votes.leads_to(with_character(a, at, c), at + 1, r)
+      }
+    }
+  } by {
+    goes_on(votes, a, at, c, r)
+  }
 }
