@@ -3,6 +3,8 @@
 // A symbol is a character or a guard. It's three bars and three spaces, bar first, in 12 modules.
 // A label is: start guard, 7 characters, middle guard, 7 characters, end guard, closing bar.
 
+part proofs/symbols
+
 import ./labels { Character, Label, alphabet_size, label_size }
 
 pub const runs_per_symbol = 6
@@ -90,13 +92,50 @@ pub inline fn total(widths: Widths) -> Int {
   Int(widths[0]) + widths[1] + widths[2] + widths[3] + widths[4] + widths[5]
 }
 
+pub spec fn size_of(widths: Widths) -> Int {
+  Int(widths[0]) + widths[1] + widths[2] + widths[3] + widths[4] + widths[5]
+}
+
+// How much wider a pair of neighboring runs is than the symbol's, where a module is
+// size_of(widths).
+spec fn Symbol.error(self, widths: Widths, at: Int) -> Int {
+  require 0 <= at < 4
+
+  12 * (widths[at] + widths[at + 1]) - (@pattern()[at] + @pattern()[at + 1]) * size_of(widths)
+}
+
+// Whether all six runs were seen, and their first four pairs round to the symbol's.
+pub spec fn Symbol.matches(self, widths: Widths) -> Bool {
+  opaque
+
+  not widths.has(0)
+    and every at in 0..4 { -size_of(widths) <= 2 * @error(widths, at) < size_of(widths) }
+}
+
+// Whether those pairs are within a third of a module of the symbol's.
+pub spec fn Symbol.is_near(self, widths: Widths) -> Bool {
+  opaque
+
+  every at in 0..4 {
+    -size_of(widths) <= 3 * @error(widths, at) <= size_of(widths)
+  }
+}
+
 // Returns the symbol that has these proportions, if there is one. A width of 0 stands for a run
 // that wasn't seen, so it's part of no symbol.
-pub fn recognize(widths: Widths) -> Symbol? { symbol_by_signature[try signature(widths)] }
+pub fn recognize(widths: Widths) -> Symbol? {
+  claim every symbol: Symbol { (result == symbol) == symbol.matches(widths) } by {
+    found_by_signature(symbol, widths)
+  }
+
+  symbol_by_signature[try signature(widths)]
+}
 
 // The same for guards alone. It's asked about every bar, so it starts with a cheap test that almost
 // all of them fail: a guard's second pair is at least 7 modules, and a character's is at most 6.
 pub inline fn recognize_guard(widths: Widths) -> Guard? {
+  claim every guard: Guard { (result == guard) == Symbol.guard(guard).matches(widths) }
+
   if 2 * modules_per_symbol * (Int(widths[1]) + widths[2]) < 13 * total(widths) { return none }
   if recognize(widths) is some(:guard(guard)) { guard } else { none }
 }
@@ -104,6 +143,8 @@ pub inline fn recognize_guard(widths: Widths) -> Guard? {
 // Whether each measured pair is within a third of a module of the symbol's. `recognize` allows
 // half of one.
 pub fn Symbol.fits_closely(self, widths: Widths) -> Bool {
+  claim result == @is_near(widths)
+
   pattern = @pattern()
   whole = total(widths)
   for at in 0..4 {
@@ -135,11 +176,23 @@ inline fn signature(widths: Widths) -> Signature? {
 
 // How many modules a pair has beyond min_pair, or none if no symbol has a pair of that size.
 inline fn pair_modules(pair: Int, whole: Int) -> Int? {
+  claim if whole > 0 and pair >= 0 {
+    every extra in 0..8 {
+      (result == extra) == rounds_to(pair, whole, extra + min_pair)
+    }
+  }
+
   modules = (2 * modules_per_symbol * pair + whole) / (2 * whole)
   if min_pair <= modules <= max_pair { modules - min_pair } else { none }
 }
 
-const symbol_by_signature: [Symbol?; signature_count] = index_symbols()
+// The build tests this, so that proofs needn't go through the table.
+type SymbolIndex = [Symbol?; signature_count]
+  where every code in 0..signature_count {
+    if it[code] is some(symbol) { symbol.code() == code } else { true }
+  }
+
+const symbol_by_signature: SymbolIndex = index_symbols()
 
 fn index_symbols() -> [Symbol?; signature_count] {
   var symbols: [Symbol?; signature_count] = [none; signature_count]
