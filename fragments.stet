@@ -6,10 +6,13 @@
 // is, and characters are only measured where a guard says that they should be.
 
 import ./labels { Character }
+import ./reading {
+  Direction, next_in, reach, row_at, run_at, symbol_in, trusted, votes_for, widths_at,
+}
 import ./symbols {
   Guard, Symbol, Widths, half_size, recognize, recognize_guard, runs_per_symbol, total,
 }
-import ./votes { Votes }
+import ./votes { Position, Votes }
 
 pub type Shade = light | dark
 
@@ -20,12 +23,17 @@ const delay = (half_size + 2) * runs_per_symbol
 const unseen: u32 = 0
 
 // Dark runs are in the even slots. A slot's number is a u8, and is meant to wrap around.
-pub type Ring { widths: [u32; 256], next: u8 }
+// `runs` is all that has been stored, which only proofs keep. The slots hold the last 256.
+pub type Ring { widths: [u32; 256], next: u8, pub readonly runs: ProofOnly<List<u32>> }
+  claim @next == @runs.size % 256
+  claim every at in @runs.size - 256..@runs.size { @widths[at.floor_mod(256)] == run_at(@runs, at) }
 
-pub fn Ring.new() -> Ring { Ring { widths: [unseen; 256], next: 0 } }
+pub fn Ring.new() -> Ring {
+  Ring { widths: [unseen; 256], next: 0, runs: proof_only([]) }
+}
 
-// A step through the ring, or along a label.
-type Direction = Int where it == 1 or it == -1
+// The index in `runs` of the one that has just waited long enough.
+spec fn Ring.due(self) -> Int { @runs.size - 1 - delay }
 
 pub inline fn Ring.push(edit self, shade: Shade, width: u32, edit votes: Votes) {
   // If a shade comes twice, then a run was lost between them.
@@ -42,24 +50,31 @@ pub fn Ring.flush(edit self, edit votes: Votes) {
 }
 
 inline fn Ring.store(edit self, width: u32, edit votes: Votes) {
-  @widths[@next] = width
-  if @next % 2 == 0 {
-    bar = @next -% delay
+  slot = @next
+  @widths[slot] = width
+  @next = slot +% 1
+  @runs = proof_only(@runs + [width])
+  if slot % 2 == 0 {
+    bar = slot -% delay
     @look_for_guard(bar, 1, edit votes)
     @look_for_guard(bar, -1, edit votes)
   }
-
-  @next = @next +% 1
 }
 
 // The six runs that start at a bar. `sweep` is -1 if the beam crossed the label from its end.
 inline fn Ring.symbol_at(self, bar: u8, sweep: Direction) -> Widths {
+  claim every index in @runs.size - 250..@runs.size - 5 {
+    if index.floor_mod(256) == bar { result == widths_at(@runs, index, sweep) }
+  }
+
   var widths: Widths = [unseen; runs_per_symbol]
   for at in 0..runs_per_symbol { widths[at] = @widths[u8.wrap(Int(bar) + at * sweep)] }
   widths
 }
 
 inline fn Ring.look_for_guard(self, bar: u8, sweep: Direction, edit votes: Votes) {
+  proved require bar == @due().floor_mod(256)
+
   guard = recognize_guard(@symbol_at(bar, sweep)) else return
   if guard != :end { @read_fragment(guard, bar, sweep, 1, edit votes) }
   if guard != :start { @read_fragment(guard, bar, sweep, -1, edit votes) }
@@ -77,12 +92,30 @@ fn Ring.read_fragment(
   side: Direction,
   edit votes: Votes,
 ) {
+  spec row = row_at(@runs, @due(), sweep, side)
+
+  proved require bar == @due().floor_mod(256)
+  proved require symbol_in(row[0]) == Symbol.guard(guard)
+  proved require guard != if side > 0 { Guard.end } else { Guard.start }
+
   claim recognize.calls.size <= half_size + 1
+  claim every p: Position {
+    every c: Character {
+      votes.counts[p][c]
+        == min(65_535, (old votes).counts[p][c] + if votes_for(row, side, p, c) { 1 } else { 0 })
+    }
+  }
 
   var characters: [Character; half_size] = [0; half_size], count = 0, is_closed = false
   var last_total = total(@symbol_at(bar, sweep))
   for distance in 1..=half_size + 1 {
+    invariant count == distance - 1 and not is_closed and last_total == symbols.size_of(row[count])
+    invariant every k in 0..count { next_in(row, k + 1) == Symbol.character(characters[k]) }
+    invariant reach(row, 8) >= count
+
     widths = @symbol_at(neighbor(bar, distance * side, sweep), sweep)
+    prove widths == row[distance] by { cases sweep > 0, side > 0 }
+    prove recognize(widths) == symbol_in(widths)
     if not is_similar_size(total(widths), last_total) { break }
     last_total = total(widths)
     match recognize(widths) else { break } {
@@ -100,15 +133,29 @@ fn Ring.read_fragment(
     }
   }
 
+  prove count == reach(row, 8)
+
   // Where the beam leaves a label, part of a character and the print beside it can pass for another
   // character. So the last one, which has no symbol after it to vouch for it, has to fit better.
   if count > 0 and not is_closed {
     tip = @symbol_at(neighbor(bar, count * side, sweep), sweep)
+    prove tip == row[count] by { cases sweep > 0, side > 0 }
     if not Symbol.character(characters[count - 1]).fits_closely(tip) { count -= 1 }
   }
 
+  prove count == trusted(row, guard, side)
   guard_position = Int(guard) * half_size
   for at in 0..count {
+    invariant every p: Position {
+      every c: Character {
+        votes.counts[p][c] == min(
+          65_535,
+          (old votes).counts[p][c]
+            + if votes_for(row, side, p, c) and reading.distance_to(p, side) <= at { 1 } else { 0 },
+        )
+      }
+    }
+
     votes.add(if side > 0 { guard_position + at } else { guard_position - 1 - at }, characters[at])
   }
 }

@@ -1,0 +1,113 @@
+// What a parcel's runs say, written for claims. None of this is built.
+//
+// `runs` is all that came since the last gap, with the dark runs at even indexes. It has a 0
+// wherever the stream broke. A `sweep` is 1 if the label runs the same way, or -1 if it's backward.
+
+import ./labels { Character }
+import ./symbols { Guard, Symbol, Widths, recognize, size_of }
+import ./votes { Position }
+
+// A step through the runs, or along a label.
+pub type Direction = Int where it == 1 or it == -1
+
+pub spec fn run_at(runs: [u32], at: Int) -> u32 {
+  if 0 <= at < runs.size { runs[at] } else { 0 }
+}
+
+// The six runs that start at a bar.
+pub spec fn widths_at(runs: [u32], bar: Int, sweep: Direction) -> Widths {
+  opaque
+
+  [
+    run_at(runs, bar),
+    run_at(runs, bar + sweep),
+    run_at(runs, bar + 2 * sweep),
+    run_at(runs, bar + 3 * sweep),
+    run_at(runs, bar + 4 * sweep),
+    run_at(runs, bar + 5 * sweep),
+  ]
+}
+
+pub spec fn symbol_in(widths: Widths) -> Symbol? {
+  opaque
+
+  claim every symbol: Symbol { (result == symbol) == symbol.matches(widths) }
+
+  recognize(widths)
+}
+
+// The first bar of the symbol that's `distance` symbols further along the label.
+pub spec fn along(bar: Int, distance: Int, sweep: Direction) -> Int {
+  if sweep > 0 { bar + 6 * distance } else { bar - 6 * distance }
+}
+
+// What may be a guard, and then the eight symbols on one side of it, nearest first.
+pub spec fn row_at(runs: [u32], bar: Int, sweep: Direction, side: Direction) -> [Widths] {
+  opaque
+
+  claim result.size == 9
+  claim every k in 0..9 {
+    result[k] == widths_at(runs, along(bar, if side > 0 { k } else { -k }, sweep), sweep)
+  }
+
+  range_list(0, 9)
+    .map(k => widths_at(runs, along(bar, if side > 0 { k } else { -k }, sweep), sweep))
+}
+
+// The row's symbol number k, unless it or the one before it is over a quarter wider than the other.
+pub spec fn next_in(row: [Widths], k: Int) -> Symbol? {
+  if not 0 < k < row.size { return none }
+  (near, far) = (size_of(row[k - 1]), size_of(row[k]))
+  if 4 * near <= 5 * far and 4 * far <= 5 * near { symbol_in(row[k]) } else { none }
+}
+
+// How many characters follow the guard without a break, counting no further than `limit`.
+pub spec fn reach(row: [Widths], limit: Int) -> Int {
+  claim 0 <= result <= max(0, limit)
+  claim every k in 1..=result { next_in(row, k) is some(:character(_)) }
+  claim result >= limit or next_in(row, result + 1) is not some(:character(_))
+
+  if limit <= 0 { return 0 }
+  before = reach(row, limit - 1)
+  if next_in(row, before + 1) is some(:character(_)) { before + 1 } else { before }
+}
+
+// How many of those characters are trusted.
+pub spec fn trusted(row: [Widths], guard: Guard, side: Direction) -> Int {
+  opaque
+
+  count = reach(row, 8)
+  if count > 7 { return 0 }
+
+  // A row that ends at another guard has to be a whole half, and belongs to the first of the two.
+  if next_in(row, count + 1) is some(:guard(other)) {
+    return if side > 0 and count == 7 and Int(other) == Int(guard) + 1 { 7 } else { 0 }
+  }
+
+  if next_in(row, count) is some(tip) and not tip.is_near(row[count]) { count - 1 } else { count }
+}
+
+// The guard that has this position on this side of it.
+pub spec fn guard_of(position: Position, side: Direction) -> Guard {
+  if (position < 7) != (side > 0) { :middle } else if position < 7 { :start } else { :end }
+}
+
+// How many symbols that guard is from the position.
+pub spec fn distance_to(position: Position, side: Direction) -> Int {
+  place = if position < 7 { position } else { position - 7 }
+  if side > 0 { place + 1 } else { 7 - place }
+}
+
+pub spec fn votes_for(
+  row: [Widths],
+  side: Direction,
+  position: Position,
+  character: Character,
+) -> Bool {
+  guard = guard_of(position, side)
+  distance = distance_to(position, side)
+  row.size == 9
+    and symbol_in(row[0]) == Symbol.guard(guard)
+    and distance <= trusted(row, guard, side)
+    and symbol_in(row[distance]) == Symbol.character(character)
+}
