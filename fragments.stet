@@ -7,7 +7,8 @@
 
 import ./labels { Character }
 import ./reading {
-  Direction, next_in, reach, row_at, run_at, symbol_in, trusted, votes_for, widths_at,
+  Direction, next_in, one_if, reach, row_at, run_at, symbol_in, trusted, votes_before, votes_for,
+  widths_at,
 }
 import ./symbols {
   Guard, Symbol, Widths, half_size, recognize, recognize_guard, runs_per_symbol, total,
@@ -35,25 +36,89 @@ pub fn Ring.new() -> Ring {
 // The index in `runs` of the one that has just waited long enough.
 spec fn Ring.due(self) -> Int { @runs.size - 1 - delay }
 
+// Whether `votes` has those of every bar that has waited long enough, and no others.
+pub spec fn Ring.has_cast(self, votes: Votes) -> Bool {
+  every p: Position {
+    every c: Character {
+      votes.counts[p][c] == min(65_535, votes_before(@runs, @runs.size - delay, p, c))
+    }
+  }
+}
+
+// The runs, and a break if that's needed for the next one to have this shade.
+pub spec fn ready_for(runs: [u32], shade: Shade) -> [u32] {
+  if (shade == :dark) == (runs.size % 2 == 0) { runs } else { runs + [0] }
+}
+
 pub inline fn Ring.push(edit self, shade: Shade, width: u32, edit votes: Votes) {
+  claim @runs == ready_for(old @runs, shade) + [width]
+  claim if (old self).has_cast(old votes) { @has_cast(votes) }
+
   // If a shade comes twice, then a run was lost between them.
   if (shade == :dark) != (@next % 2 == 0) { @store(unseen, edit votes) }
   @store(width, edit votes)
 }
 
 // Keeps the runs that follow from joining those that came before.
-pub fn Ring.cut(edit self, edit votes: Votes) { @store(unseen, edit votes) }
+pub fn Ring.cut(edit self, edit votes: Votes) {
+  claim @runs == old @runs + [0]
+  claim if (old self).has_cast(old votes) { @has_cast(votes) }
+
+  @store(unseen, edit votes)
+}
 
 // Looks at the bars that are still waiting.
 pub fn Ring.flush(edit self, edit votes: Votes) {
-  for _ in 0..delay { @store(unseen, edit votes) }
+  spec runs = old @runs
+
+  claim if (old self).has_cast(old votes) {
+    every p: Position {
+      every c: Character {
+        votes.counts[p][c] == min(65_535, votes_before(runs, runs.size, p, c))
+      }
+    }
+  } by {
+    prove every p: Position {
+      every c: Character {
+        votes_before(@runs, runs.size, p, c) == votes_before(runs, runs.size, p, c)
+      }
+    } by {
+      reading.later_runs_are_ignored(@runs, runs, runs.size, p, c)
+    }
+  }
+
+  for done in 0..delay {
+    invariant @runs.size == runs.size + done
+    invariant every at in 0..runs.size + delay { run_at(@runs, at) == run_at(runs, at) }
+    invariant if (old self).has_cast(old votes) { @has_cast(votes) }
+
+    @store(unseen, edit votes)
+  }
 }
 
 inline fn Ring.store(edit self, width: u32, edit votes: Votes) {
+  claim @runs == old @runs + [width]
+  claim if (old self).has_cast(old votes) { @has_cast(votes) }
+
   slot = @next
   @widths[slot] = width
   @next = slot +% 1
   @runs = proof_only(@runs + [width])
+  prove every p: Position {
+    every c: Character {
+      votes_before(@runs, @due(), p, c) == votes_before(old @runs, @due(), p, c)
+    }
+  } by {
+    reading.later_runs_are_ignored(@runs, old @runs, @due(), p, c)
+  }
+
+  proof {
+    reading.needs_a_bar(@runs, @due(), 1, 1)
+    reading.needs_a_bar(@runs, @due(), 1, -1)
+    reading.needs_a_bar(@runs, @due(), -1, 1)
+    reading.needs_a_bar(@runs, @due(), -1, -1)
+  }
+
   if slot % 2 == 0 {
     bar = slot -% delay
     @look_for_guard(bar, 1, edit votes)
@@ -74,6 +139,14 @@ inline fn Ring.symbol_at(self, bar: u8, sweep: Direction) -> Widths {
 
 inline fn Ring.look_for_guard(self, bar: u8, sweep: Direction, edit votes: Votes) {
   proved require bar == @due().floor_mod(256)
+
+  claim every p: Position {
+    every c: Character {
+      after = one_if(votes_for(row_at(@runs, @due(), sweep, 1), 1, p, c))
+      before = one_if(votes_for(row_at(@runs, @due(), sweep, -1), -1, p, c))
+      votes.counts[p][c] == min(65_535, (old votes).counts[p][c] + after + before)
+    }
+  }
 
   guard = recognize_guard(@symbol_at(bar, sweep)) else return
   if guard != :end { @read_fragment(guard, bar, sweep, 1, edit votes) }
@@ -102,7 +175,7 @@ fn Ring.read_fragment(
   claim every p: Position {
     every c: Character {
       votes.counts[p][c]
-        == min(65_535, (old votes).counts[p][c] + if votes_for(row, side, p, c) { 1 } else { 0 })
+        == min(65_535, (old votes).counts[p][c] + one_if(votes_for(row, side, p, c)))
     }
   }
 
@@ -151,7 +224,7 @@ fn Ring.read_fragment(
         votes.counts[p][c] == min(
           65_535,
           (old votes).counts[p][c]
-            + if votes_for(row, side, p, c) and reading.distance_to(p, side) <= at { 1 } else { 0 },
+            + one_if(votes_for(row, side, p, c) and reading.distance_to(p, side) <= at),
         )
       }
     }

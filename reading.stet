@@ -3,6 +3,8 @@
 // `runs` is all that came since the last gap, with the dark runs at even indexes. It has a 0
 // wherever the stream broke. A `sweep` is 1 if the label runs the same way, or -1 if it's backward.
 
+part proofs/reading
+
 import ./labels { Character }
 import ./symbols { Guard, Symbol, Widths, recognize, size_of }
 import ./votes { Position }
@@ -110,4 +112,33 @@ pub spec fn votes_for(
     and symbol_in(row[0]) == Symbol.guard(guard)
     and distance <= trusted(row, guard, side)
     and symbol_in(row[distance]) == Symbol.character(character)
+}
+
+pub spec fn one_if(condition: Bool) -> Int {
+  if condition { 1 } else { 0 }
+}
+
+// The votes that the rows of the bars before `end` cast for a character, on one sweep and side.
+pub spec fn row_votes(
+  runs: [u32],
+  end: Int,
+  sweep: Direction,
+  side: Direction,
+  position: Position,
+  character: Character,
+) -> Int {
+  claim result >= 0
+
+  if end <= 0 { return 0 }
+  bar = end - 1
+  row_votes(runs, bar, sweep, side, position, character)
+    + one_if(bar % 2 == 0 and votes_for(row_at(runs, bar, sweep, side), side, position, character))
+}
+
+// The same, for both sweeps and both sides.
+pub spec fn votes_before(runs: [u32], end: Int, position: Position, character: Character) -> Int {
+  row_votes(runs, end, 1, 1, position, character)
+    + row_votes(runs, end, 1, -1, position, character)
+    + row_votes(runs, end, -1, 1, position, character)
+    + row_votes(runs, end, -1, -1, position, character)
 }

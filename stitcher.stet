@@ -3,10 +3,11 @@
 
 pub module
 
-import ./fragments { Ring }
-import ./labels
+import ./fragments { Ring, ready_for }
+import ./labels { Character }
+import ./reading
 import ./symbols
-import ./votes { Votes }
+import ./votes { Position, Votes }
 
 pub type Label = labels.Label
 pub type InvalidText = labels.InvalidText
@@ -16,11 +17,13 @@ pub type Outcome = votes.Outcome
 
 // Reads one scanner's stream, a parcel at a time. It's about 2 KB, and owns no other memory.
 pub type Decoder { ring: Ring, tally: Votes }
+  claim @ring.has_cast(@tally)
   claim every pub method { @tally.min_votes == old @tally.min_votes }
 
 // `min_votes` is how many times each character has to be read.
 pub fn Decoder.new(min_votes: MinVotes = 2) -> Decoder {
   claim result.tally.min_votes == min_votes
+  claim result.ring.runs.is_empty()
 
   Decoder { ring: Ring.new(), tally: Votes.new(min_votes) }
 }
@@ -31,6 +34,7 @@ pub fn Decoder.push(edit self, shade: Shade, width: u32) {
   claim never panics
   claim never allocates
   claim terminates
+  claim @ring.runs == ready_for(old @ring.runs, shade) + [width]
 
   // In each direction, that's one guard and the 8 symbols on either side of it.
   claim symbols.recognize.calls.size <= 34
@@ -43,9 +47,16 @@ pub fn Decoder.push_all(edit self, first: Shade, widths: [u32]) {
   claim never panics
   claim never allocates
   claim terminates
+  claim @ring.runs
+    == if widths.is_empty() { old @ring.runs } else { ready_for(old @ring.runs, first) + widths }
 
   var is_dark = first == :dark
-  for width in widths {
+  for done, width in widths {
+    invariant @ring.runs
+      == if done == 0 { old @ring.runs } else { ready_for(old @ring.runs, first) + widths[..done] }
+    invariant is_dark == ((first == :dark) == (done % 2 == 0))
+    invariant @ring.has_cast(@tally)
+
     @ring.push(if is_dark { :dark } else { :light }, width, edit @tally)
     is_dark = not is_dark
   }
@@ -56,6 +67,7 @@ pub fn Decoder.end_sweep(edit self) {
   claim never panics
   claim never allocates
   claim terminates
+  claim @ring.runs == old @ring.runs + [0]
 
   @ring.cut(edit @tally)
 }
@@ -66,6 +78,16 @@ pub fn Decoder.end_parcel(edit self) -> Outcome {
   claim never allocates
   claim terminates
   claim Votes.outcome returned result
+
+  // The outcome is that of a table with just the votes that this parcel's runs call for.
+  claim before Votes.outcome(table) {
+    table.min_votes == old @tally.min_votes and every p: Position {
+      every c: Character {
+        table.counts[p][c]
+          == min(65_535, reading.votes_before(old @ring.runs, (old @ring.runs).size, p, c))
+      }
+    }
+  }
 
   // Nothing is carried across the gap.
   claim identical(self, Decoder.new(old @tally.min_votes))
