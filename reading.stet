@@ -142,3 +142,72 @@ pub spec fn votes_before(runs: [u32], end: Int, position: Position, character: C
     + row_votes(runs, end, -1, 1, position, character)
     + row_votes(runs, end, -1, -1, position, character)
 }
+
+// Whether the six runs at this bar are in the row of a guard on this side, as this character.
+spec fn is_in_row(
+  runs: [u32],
+  bar: Int,
+  sweep: Direction,
+  side: Direction,
+  position: Position,
+  character: Character,
+) -> Bool {
+  votes_for(
+    row_at(runs, guard_bar(bar, sweep, side, position), sweep, side),
+    side,
+    position,
+    character,
+  )
+}
+
+spec fn guard_bar(bar: Int, sweep: Direction, side: Direction, position: Position) -> Int {
+  distance = distance_to(position, side)
+  along(bar, if side > 0 { -distance } else { distance }, sweep)
+}
+
+pub spec fn is_read(
+  runs: [u32],
+  bar: Int,
+  sweep: Direction,
+  position: Position,
+  character: Character,
+) -> Bool {
+  is_in_row(runs, bar, sweep, 1, position, character)
+    or is_in_row(runs, bar, sweep, -1, position, character)
+}
+
+// How many times the beam crossed a character, and it could be read. This counts places in the
+// runs, so one that's in reach of two guards still counts once.
+pub spec fn times_read(runs: [u32], position: Position, character: Character) -> Int {
+  range_list(0, runs.size).sum(bar => {
+    one_if(bar % 2 == 0 and is_read(runs, bar, 1, position, character))
+      + one_if(bar % 2 == 0 and is_read(runs, bar, -1, position, character))
+  })
+}
+
+// The least that a vote has to stand for, with none of the rules above: six runs that match the
+// character, and a guard as far from them as it's drawn, with no break from one to the other.
+pub spec fn shows(
+  runs: [u32],
+  bar: Int,
+  sweep: Direction,
+  position: Position,
+  character: Character,
+) -> Bool {
+  Symbol.character(character).matches(widths_at(runs, bar, sweep)) and any guard: Guard {
+    // The guards are symbols 0, 8 and 16 of a label.
+    distance = 8 * Int(guard) - if position < 7 { position + 1 } else { position + 2 }
+    -7 <= distance <= 7
+      and Symbol.guard(guard).matches(widths_at(runs, along(bar, distance, sweep), sweep))
+      and every step in 6 * min(0, distance)..6 * max(0, distance) + 6 {
+        run_at(runs, if sweep > 0 { bar + step } else { bar - step }) != 0
+      }
+  }
+}
+
+pub spec fn times_shown(runs: [u32], position: Position, character: Character) -> Int {
+  range_list(0, runs.size).sum(bar => {
+    one_if(bar % 2 == 0 and shows(runs, bar, 1, position, character))
+      + one_if(bar % 2 == 0 and shows(runs, bar, -1, position, character))
+  })
+}

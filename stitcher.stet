@@ -4,8 +4,8 @@
 pub module
 
 import ./fragments { Ring, ready_for }
-import ./labels { Character }
-import ./reading
+import ./labels { Character, Characters }
+import ./reading { times_read, times_shown }
 import ./symbols
 import ./votes { Position, Votes }
 
@@ -79,23 +79,65 @@ pub fn Decoder.end_parcel(edit self) -> Outcome {
   claim terminates
   claim Votes.outcome returned result
 
-  // The outcome is that of a table with just the votes that this parcel's runs call for.
+  // The outcome is that of a table with one vote for each time that a character was read.
   claim before Votes.outcome(table) {
     table.min_votes == old @tally.min_votes and every p: Position {
       every c: Character {
-        table.counts[p][c]
-          == min(65_535, reading.votes_before(old @ring.runs, (old @ring.runs).size, p, c))
+        table.counts[p][c] == min(65_535, times_read(old @ring.runs, p, c))
       }
+    }
+  }
+
+  // No character of a label is made up, moved, counted twice or pieced together across a break.
+  claim if result is :label(label) {
+    every p: Position {
+      times_shown(old @ring.runs, p, label.characters[p]) >= old @tally.min_votes
+    }
+  }
+
+  claim (result is :conflict) == any a: Characters {
+    any b: Characters { a != b and (old self).has_read(a) and (old self).has_read(b) }
+  }
+
+  // A label isn't turned away unless another character was read often enough to be a rival.
+  claim every characters: Characters {
+    if (old self).has_read(characters) and not (old self).has_read_rival(characters) {
+      result is :label(label) and label.characters == characters
     }
   }
 
   // Nothing is carried across the gap.
   claim identical(self, Decoder.new(old @tally.min_votes))
 
+  spec runs = @ring.runs
+  prove every p: Position {
+    every c: Character {
+      reading.votes_before(runs, runs.size, p, c) == times_read(runs, p, c)
+        and times_read(runs, p, c) <= times_shown(runs, p, c)
+    }
+  } by {
+    reading.each_crossing_votes_once(runs, p, c)
+    reading.what_is_read_was_shown(runs, p, c)
+  }
+
   @ring.flush(edit @tally)
   outcome = @tally.outcome()
   self = Decoder.new(@tally.min_votes)
   outcome
+}
+
+// Whether these characters pass the check, and each was read often enough since the last gap.
+spec fn Decoder.has_read(self, characters: Characters) -> Bool {
+  labels.passes_check(characters)
+    and every p: Position { times_read(@ring.runs, p, characters[p]) >= @tally.min_votes }
+}
+
+spec fn Decoder.has_read_rival(self, characters: Characters) -> Bool {
+  any p: Position {
+    any c: Character {
+      c != characters[p] and times_read(@ring.runs, p, c) >= @tally.min_votes
+    }
+  }
 }
 
 // The widths in modules of a label's bars and spaces, from its first bar to its last.

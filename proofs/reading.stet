@@ -1,3 +1,5 @@
+// Why counting votes a guard at a time, as the runs arrive, counts each crossing once.
+
 part of reading
 
 // A bar's rows only go 53 runs past it, so nothing later changes their votes.
@@ -31,4 +33,287 @@ pub proof fn needs_a_bar(runs: [u32], bar: Int, sweep: Direction, side: Directio
   claim run_at(runs, bar) != 0 or symbol_in(row_at(runs, bar, sweep, side)[0]) is none
 
   unfold widths_at(runs, bar, sweep)
+}
+
+// Counting by guards, as the ring does, comes to the same as counting by characters.
+pub proof fn each_crossing_votes_once(runs: [u32], p: Position, c: Character) {
+  claim votes_before(runs, runs.size, p, c) == times_read(runs, p, c)
+
+  counted_up_to(runs, runs.size, p, c)
+  none_are_left(runs, 1, 1, p, c)
+  none_are_left(runs, 1, -1, p, c)
+  none_are_left(runs, -1, 1, p, c)
+  none_are_left(runs, -1, -1, p, c)
+}
+
+// The votes for the characters that start before `end`.
+spec fn votes_up_to(
+  runs: [u32],
+  end: Int,
+  sweep: Direction,
+  side: Direction,
+  p: Position,
+  c: Character,
+) -> Int {
+  row_votes(runs, guard_bar(end, sweep, side, p), sweep, side, p, c)
+}
+
+proof fn counted_up_to(runs: [u32], end: Int, p: Position, c: Character) {
+  require end >= 0
+
+  claim range_list(0, end).sum(bar => {
+    one_if(bar % 2 == 0 and is_read(runs, bar, 1, p, c))
+      + one_if(bar % 2 == 0 and is_read(runs, bar, -1, p, c))
+  })
+    == votes_up_to(runs, end, 1, 1, p, c)
+      + votes_up_to(runs, end, 1, -1, p, c)
+      + votes_up_to(runs, end, -1, 1, p, c)
+      + votes_up_to(runs, end, -1, -1, p, c)
+
+  if end == 0 {
+    none_at_first(runs, 1, 1, p, c)
+    none_at_first(runs, 1, -1, p, c)
+    none_at_first(runs, -1, 1, p, c)
+    none_at_first(runs, -1, -1, p, c)
+  } else {
+    counted_up_to(runs, end - 1, p, c)
+    one_more_bar(runs, end - 1, 1, p, c)
+    one_more_bar(runs, end - 1, -1, p, c)
+  }
+}
+
+proof fn one_more_bar(runs: [u32], bar: Int, sweep: Direction, p: Position, c: Character) {
+  claim votes_up_to(runs, bar + 1, sweep, 1, p, c) + votes_up_to(runs, bar + 1, sweep, -1, p, c)
+    == votes_up_to(runs, bar, sweep, 1, p, c)
+      + votes_up_to(runs, bar, sweep, -1, p, c)
+      + one_if(bar % 2 == 0 and is_read(runs, bar, sweep, p, c))
+
+  one_row_only(runs, bar, sweep, 1, p, c, -1, p, c)
+  one_more_row(runs, bar, sweep, 1, p, c)
+  one_more_row(runs, bar, sweep, -1, p, c)
+}
+
+proof fn one_more_row(
+  runs: [u32],
+  bar: Int,
+  sweep: Direction,
+  side: Direction,
+  p: Position,
+  c: Character,
+) {
+  claim votes_up_to(runs, bar + 1, sweep, side, p, c)
+    == votes_up_to(runs, bar, sweep, side, p, c)
+      + one_if(bar % 2 == 0 and is_in_row(runs, bar, sweep, side, p, c))
+
+  needs_a_bar(runs, guard_bar(bar, sweep, side, p), sweep, side)
+}
+
+// A row only votes if its guard and the character are both among the runs.
+proof fn no_votes_between(
+  runs: [u32],
+  from: Int,
+  to: Int,
+  sweep: Direction,
+  side: Direction,
+  p: Position,
+  c: Character,
+) {
+  require from <= to
+  require to <= max(0, guard_bar(0, sweep, side, p))
+    or from >= min(runs.size, guard_bar(runs.size, sweep, side, p))
+
+  decreases to - from
+  claim row_votes(runs, to, sweep, side, p, c) == row_votes(runs, from, sweep, side, p, c)
+
+  if from < to {
+    no_votes_between(runs, from, to - 1, sweep, side, p, c)
+    needs_a_bar(runs, to - 1, sweep, side)
+    is_unbroken(runs, to - 1 - guard_bar(0, sweep, side, p), sweep)
+  }
+}
+
+proof fn none_at_first(runs: [u32], sweep: Direction, side: Direction, p: Position, c: Character) {
+  claim votes_up_to(runs, 0, sweep, side, p, c) == 0
+
+  no_votes_between(runs, -48, guard_bar(0, sweep, side, p), sweep, side, p, c)
+}
+
+proof fn none_are_left(runs: [u32], sweep: Direction, side: Direction, p: Position, c: Character) {
+  claim votes_up_to(runs, runs.size, sweep, side, p, c)
+    == row_votes(runs, runs.size, sweep, side, p, c)
+
+  end = guard_bar(runs.size, sweep, side, p)
+  no_votes_between(runs, min(end, runs.size), max(end, runs.size), sweep, side, p, c)
+}
+
+proof fn is_unbroken(runs: [u32], bar: Int, sweep: Direction) {
+  claim if symbol_in(widths_at(runs, bar, sweep)) is not none {
+    every step in 0..6 {
+      run_at(runs, if sweep > 0 { bar + step } else { bar - step }) != 0
+    }
+  }
+
+  unfold widths_at(runs, bar, sweep)
+}
+
+// No six runs are in two rows that both vote for them.
+proof fn one_row_only(
+  runs: [u32],
+  bar: Int,
+  sweep: Direction,
+  side: Direction,
+  p: Position,
+  c: Character,
+  other_side: Direction,
+  q: Position,
+  d: Character,
+) {
+  claim if is_in_row(runs, bar, sweep, side, p, c)
+      and is_in_row(runs, bar, sweep, other_side, q, d) {
+    side == other_side and p == q and c == d
+  }
+
+  if is_in_row(runs, bar, sweep, side, p, c) and is_in_row(runs, bar, sweep, other_side, q, d) {
+    if side == other_side {
+      if distance_to(p, side) <= distance_to(q, side) {
+        nearest_guard(runs, bar, sweep, side, p, c, q, d)
+      } else {
+        nearest_guard(runs, bar, sweep, side, q, d, p, c)
+      }
+    } else {
+      if side > 0 {
+        first_guard_wins(runs, bar, sweep, p, c, q, d)
+      } else {
+        first_guard_wins(runs, bar, sweep, q, d, p, c)
+      }
+    }
+  }
+}
+
+proof fn nearest_guard(
+  runs: [u32],
+  bar: Int,
+  sweep: Direction,
+  side: Direction,
+  p: Position,
+  c: Character,
+  q: Position,
+  d: Character,
+) {
+  require is_in_row(runs, bar, sweep, side, p, c), is_in_row(runs, bar, sweep, side, q, d)
+  require distance_to(p, side) <= distance_to(q, side)
+
+  claim p == q and c == d
+
+  near = row_at(runs, guard_bar(bar, sweep, side, p), sweep, side)
+  far = row_at(runs, guard_bar(bar, sweep, side, q), sweep, side)
+  gap = distance_to(q, side) - distance_to(p, side)
+  prove far[gap] == near[0]
+  prove gap == 0 or next_in(far, gap) is some(:character(_))
+}
+
+// If a character is in reach of a guard on each side, the later guard's row ends at the earlier
+// one.
+proof fn first_guard_wins(
+  runs: [u32],
+  bar: Int,
+  sweep: Direction,
+  p: Position,
+  c: Character,
+  q: Position,
+  d: Character,
+) {
+  require is_in_row(runs, bar, sweep, 1, p, c)
+
+  claim not is_in_row(runs, bar, sweep, -1, q, d)
+
+  if is_in_row(runs, bar, sweep, -1, q, d) {
+    ahead = row_at(runs, guard_bar(bar, sweep, 1, p), sweep, 1)
+    back = row_at(runs, guard_bar(bar, sweep, -1, q), sweep, -1)
+    gap = distance_to(p, 1) + distance_to(q, -1)
+    count = reach(back, 8)
+    prove distance_to(q, -1) <= count <= 7
+    prove distance_to(p, 1) <= reach(ahead, 8)
+    prove every k in 0..9 {
+      if 0 <= gap - k < 9 { back[k] == ahead[gap - k] }
+    }
+
+    prove count < gap by {
+      prove gap > 8 or next_in(back, gap) is not some(:character(_))
+    }
+
+    prove back[count] == ahead[gap - count] and back[count + 1] == ahead[gap - count - 1]
+    prove next_in(ahead, gap - count) is some(:character(_))
+    prove gap - count == 1 or next_in(ahead, gap - count - 1) is some(:character(_))
+    prove next_in(back, count + 1) is some(:guard(_))
+  }
+}
+
+// The same six runs never vote for two positions, or for two characters.
+pub proof fn a_crossing_is_read_one_way(
+  runs: [u32],
+  bar: Int,
+  sweep: Direction,
+  p: Position,
+  c: Character,
+  q: Position,
+  d: Character,
+) {
+  claim if is_read(runs, bar, sweep, p, c) and is_read(runs, bar, sweep, q, d) { p == q and c == d }
+
+  one_row_only(runs, bar, sweep, 1, p, c, 1, q, d)
+  one_row_only(runs, bar, sweep, 1, p, c, -1, q, d)
+  one_row_only(runs, bar, sweep, -1, p, c, 1, q, d)
+  one_row_only(runs, bar, sweep, -1, p, c, -1, q, d)
+}
+
+pub proof fn what_is_read_was_shown(runs: [u32], p: Position, c: Character) {
+  claim times_read(runs, p, c) <= times_shown(runs, p, c)
+
+  prove every bar in 0..runs.size {
+    (not is_read(runs, bar, 1, p, c) or shows(runs, bar, 1, p, c))
+      and (not is_read(runs, bar, -1, p, c) or shows(runs, bar, -1, p, c))
+  } by {
+    row_shows(runs, bar, 1, 1, p, c)
+    row_shows(runs, bar, 1, -1, p, c)
+    row_shows(runs, bar, -1, 1, p, c)
+    row_shows(runs, bar, -1, -1, p, c)
+  }
+}
+
+proof fn row_shows(
+  runs: [u32],
+  bar: Int,
+  sweep: Direction,
+  side: Direction,
+  p: Position,
+  c: Character,
+) {
+  claim if is_in_row(runs, bar, sweep, side, p, c) { shows(runs, bar, sweep, p, c) }
+
+  if is_in_row(runs, bar, sweep, side, p, c) {
+    row = row_at(runs, guard_bar(bar, sweep, side, p), sweep, side)
+    far = distance_to(p, side)
+    distance = if side > 0 { -far } else { far }
+    prove row[far] == widths_at(runs, bar, sweep)
+    prove Symbol.guard(guard_of(p, side))
+      .matches(widths_at(runs, along(bar, distance, sweep), sweep))
+    prove every step in 6 * min(0, distance)..6 * max(0, distance) + 6 {
+      run_at(runs, if sweep > 0 { bar + step } else { bar - step }) != 0
+    } by {
+      symbol = step.floor_div(6)
+      k = far - symbol.abs()
+      prove row[k] == widths_at(runs, along(bar, symbol, sweep), sweep)
+      prove k == 0 or next_in(row, k) is some(:character(_))
+      is_unbroken(runs, along(bar, symbol, sweep), sweep)
+      prove run_at(
+        runs,
+        if sweep > 0 {
+          along(bar, symbol, sweep) + (step - 6 * symbol)
+        } else {
+          along(bar, symbol, sweep) - (step - 6 * symbol)
+        },
+      ) != 0
+    }
+  }
 }
