@@ -87,7 +87,16 @@ pub fn Ring.flush(edit self, edit votes: Votes) {
     }
   }
 
+  claim recognize.calls.size <= 27 * 34
+  claim Votes.add.calls.size <= 27 * 28
+  claim Ring.store.calls.size <= delay
+
   for done in 0..delay {
+    spec bars = (done + 1 - runs.size % 2) / 2
+
+    invariant recognize.calls.size <= 34 * bars
+    invariant Votes.add.calls.size <= 28 * bars
+    invariant Ring.store.calls.size == done
     invariant @runs.size == runs.size + done
     invariant every at in 0..runs.size + delay { run_at(@runs, at) == run_at(runs, at) }
     invariant if (old self).has_cast(old votes) { @has_cast(votes) }
@@ -99,6 +108,10 @@ pub fn Ring.flush(edit self, edit votes: Votes) {
 inline fn Ring.store(edit self, width: u32, edit votes: Votes) {
   claim @runs == old @runs + [width]
   claim if (old self).has_cast(old votes) { @has_cast(votes) }
+
+  // Only a bar sets off any work.
+  claim recognize.calls.size <= 34 * one_if((old @runs).size % 2 == 0)
+  claim Votes.add.calls.size <= 28 * one_if((old @runs).size % 2 == 0)
 
   slot = @next
   @widths[slot] = width
@@ -172,6 +185,7 @@ fn Ring.read_fragment(
   proved require guard != if side > 0 { Guard.end } else { Guard.start }
 
   claim recognize.calls.size <= half_size + 1
+  claim Votes.add.calls.size <= half_size
   claim every p: Position {
     every c: Character {
       votes.counts[p][c]

@@ -72,6 +72,7 @@ pub fn next_remainder(remainder: Remainder, character: Character) -> Remainder {
 
 fn remainder_of(characters: [Character]) -> Remainder {
   claim result == weighted_sum(characters, characters.size) % 37
+  claim next_remainder.calls.size <= characters.size
 
   var remainder: Remainder = 0
   for character in characters { remainder = next_remainder(remainder, character) }

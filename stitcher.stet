@@ -38,6 +38,8 @@ pub fn Decoder.push(edit self, shade: Shade, width: u32) {
 
   // In each direction, that's one guard and the 8 symbols on either side of it.
   claim symbols.recognize.calls.size <= 34
+  claim Votes.add.calls.size <= 28
+  claim Ring.store.calls.size <= 2
 
   @ring.push(shade, width, edit @tally)
 }
@@ -50,12 +52,19 @@ pub fn Decoder.push_all(edit self, first: Shade, widths: [u32]) {
   claim @ring.runs
     == if widths.is_empty() { old @ring.runs } else { ready_for(old @ring.runs, first) + widths }
 
+  claim symbols.recognize.calls.size <= 34 * widths.size
+  claim Votes.add.calls.size <= 28 * widths.size
+  claim Ring.store.calls.size <= widths.size + 1
+
   var is_dark = first == :dark
   for done, width in widths {
     invariant @ring.runs
       == if done == 0 { old @ring.runs } else { ready_for(old @ring.runs, first) + widths[..done] }
     invariant is_dark == ((first == :dark) == (done % 2 == 0))
     invariant @ring.has_cast(@tally)
+    invariant symbols.recognize.calls.size <= 34 * done
+    invariant Votes.add.calls.size <= 28 * done
+    invariant Ring.store.calls.size == @ring.runs.size - (old @ring.runs).size
 
     @ring.push(if is_dark { :dark } else { :light }, width, edit @tally)
     is_dark = not is_dark
@@ -68,6 +77,10 @@ pub fn Decoder.end_sweep(edit self) {
   claim never allocates
   claim terminates
   claim @ring.runs == old @ring.runs + [0]
+
+  claim symbols.recognize.calls.size <= 34
+  claim Votes.add.calls.size <= 28
+  claim Ring.store.calls.size <= 1
 
   @ring.cut(edit @tally)
 }
@@ -105,6 +118,12 @@ pub fn Decoder.end_parcel(edit self) -> Outcome {
       result is :label(label) and label.characters == characters
     }
   }
+
+  // It looks at the 27 bars that are still waiting, and never lists the table's 37^14 readings.
+  claim symbols.recognize.calls.size <= 27 * 34
+  claim Votes.add.calls.size <= 27 * 28
+  claim Ring.store.calls.size <= 54
+  claim labels.next_remainder.calls.size <= 14 * 37 * 37 + 14
 
   // Nothing is carried across the gap.
   claim identical(self, Decoder.new(old @tally.min_votes))

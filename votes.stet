@@ -152,6 +152,7 @@ pub fn Votes.outcome(self) -> Outcome {
   }
 
   claim if result is :label(label) { @settles_on(label.characters) }
+  claim next_remainder.calls.size <= 14 * 37 * 37 + 14
 
   var leaders: Characters = [0; label_size], missing = [false; label_size]
   var has_votes = false, has_rival = false, is_disputed = false
@@ -211,6 +212,7 @@ type Readings = [u8; alphabet_size]
 // reach the same remainder pass or fail together from then on, so they're counted together.
 fn Votes.has_two_labels(self) -> Bool {
   claim result == @has_conflict()
+  claim next_remainder.calls.size <= 14 * 37 * 37
 
   var readings: Readings = [0; alphabet_size]
   readings[0] = 1
@@ -221,6 +223,7 @@ fn Votes.has_two_labels(self) -> Bool {
     }
 
     invariant every r: Remainder { @are_real(readings[r], r, position) }
+    invariant next_remainder.calls.size <= position * 37 * 37
 
     longer = extended(readings, counts, @min_votes)
     prove every a: Characters {
@@ -246,12 +249,16 @@ fn extended(readings: Readings, counts: Counts, min_votes: MinVotes) -> Readings
     is_earned(result[r], r, readings, counts, min_votes, alphabet_size)
   }
 
+  claim next_remainder.calls.size <= 37 * 37
+
   var longer: Readings = [0; alphabet_size]
   for character in 0..alphabet_size {
     invariant carries(readings, longer, counts, min_votes, character)
     invariant every r: Remainder {
       is_earned(longer[r], r, readings, counts, min_votes, character)
     }
+
+    invariant next_remainder.calls.size <= character * 37
 
     if counts[character] >= min_votes { add_readings(edit longer, readings, Character(character)) }
   }
@@ -270,7 +277,10 @@ fn add_readings(edit longer: Readings, readings: Readings, character: Character)
     longer[r] <= (old longer)[r] + readings[previous_remainder(r, character)]
   }
 
+  claim next_remainder.calls.size <= 37
+
   for remainder in 0..alphabet_size {
+    invariant next_remainder.calls.size == remainder
     invariant every r: Remainder {
       longer[r]
         <= (old longer)[r]
