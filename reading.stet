@@ -6,7 +6,7 @@
 part proofs/reading
 
 import ./labels { Character }
-import ./symbols { Guard, Symbol, Widths, recognize, size_of }
+import ./symbols { Guard, Symbol, Widths, is_scaled, recognize, size_of }
 import ./votes { Position }
 
 // A step through the runs, or along a label.

@@ -317,3 +317,134 @@ proof fn row_shows(
     }
   }
 }
+
+// Runs are read the same way backward. With an odd number of them, the dark ones stay dark.
+pub proof fn direction_is_ignored(runs: [u32], p: Position, c: Character) {
+  require runs.size % 2 == 1
+
+  claim times_read(runs.reversed(), p, c) == times_read(runs, p, c)
+
+  each_crossing_votes_once(runs, p, c)
+  each_crossing_votes_once(runs.reversed(), p, c)
+  mirrored_votes(runs, runs.size, 1, 1, p, c)
+  mirrored_votes(runs, runs.size, 1, -1, p, c)
+  mirrored_votes(runs, runs.size, -1, 1, p, c)
+  mirrored_votes(runs, runs.size, -1, -1, p, c)
+}
+
+proof fn mirrored_votes(
+  runs: [u32],
+  end: Int,
+  sweep: Direction,
+  side: Direction,
+  p: Position,
+  c: Character,
+) {
+  require runs.size % 2 == 1, 0 <= end <= runs.size
+
+  claim row_votes(runs.reversed(), end, -sweep, side, p, c)
+    == row_votes(runs, runs.size, sweep, side, p, c)
+      - row_votes(runs, runs.size - end, sweep, side, p, c)
+
+  if end > 0 {
+    mirrored_votes(runs, end - 1, sweep, side, p, c)
+    mirrored_row(runs, end - 1, sweep, side)
+  }
+}
+
+proof fn mirrored_row(runs: [u32], bar: Int, sweep: Direction, side: Direction) {
+  claim row_at(runs.reversed(), bar, -sweep, side) == row_at(runs, runs.size - 1 - bar, sweep, side)
+
+  prove every at in bar - 48..=bar + 48 {
+    widths_at(runs.reversed(), at, -sweep) == widths_at(runs, runs.size - 1 - at, sweep)
+  } by {
+    cases sweep > 0
+    unfold widths_at(runs.reversed(), at, -sweep)
+    unfold widths_at(runs, runs.size - 1 - at, sweep)
+  }
+}
+
+// Runs are read the same way in any unit.
+pub proof fn scale_is_ignored(runs: [u32], scaled: [u32], scale: Int, p: Position, c: Character) {
+  require scale >= 1,
+    scaled.size == runs.size,
+    every at, width in runs { scaled[at] == scale * width }
+
+  claim times_read(scaled, p, c) == times_read(runs, p, c)
+
+  each_crossing_votes_once(runs, p, c)
+  each_crossing_votes_once(scaled, p, c)
+  scaled_votes(runs, scaled, scale, runs.size, 1, 1, p, c)
+  scaled_votes(runs, scaled, scale, runs.size, 1, -1, p, c)
+  scaled_votes(runs, scaled, scale, runs.size, -1, 1, p, c)
+  scaled_votes(runs, scaled, scale, runs.size, -1, -1, p, c)
+}
+
+proof fn scaled_votes(
+  runs: [u32],
+  scaled: [u32],
+  scale: Int,
+  end: Int,
+  sweep: Direction,
+  side: Direction,
+  p: Position,
+  c: Character,
+) {
+  require scale >= 1,
+    scaled.size == runs.size,
+    every at, width in runs { scaled[at] == scale * width }
+
+  claim row_votes(scaled, end, sweep, side, p, c) == row_votes(runs, end, sweep, side, p, c)
+
+  if end > 0 {
+    scaled_votes(runs, scaled, scale, end - 1, sweep, side, p, c)
+    prove every at in end - 49..end + 48 {
+      is_scaled(widths_at(runs, at, sweep), widths_at(scaled, at, sweep), scale)
+    } by {
+      unfold widths_at(runs, at, sweep)
+      unfold widths_at(scaled, at, sweep)
+    }
+
+    scaled_row(
+      row_at(runs, end - 1, sweep, side),
+      row_at(scaled, end - 1, sweep, side),
+      scale,
+      side,
+      p,
+      c,
+    )
+  }
+}
+
+proof fn scaled_row(
+  a: [Widths],
+  b: [Widths],
+  scale: Int,
+  side: Direction,
+  p: Position,
+  c: Character,
+) {
+  require scale >= 1, a.size == 9, b.size == 9, every k in 0..9 { is_scaled(a[k], b[k], scale) }
+
+  claim votes_for(a, side, p, c) == votes_for(b, side, p, c)
+
+  prove every k in 0..9 { symbol_in(a[k]) == symbol_in(b[k]) } by {
+    if symbol_in(a[k]) is some(symbol) { symbols.scale_is_ignored(symbol, a[k], b[k], scale) }
+    if symbol_in(b[k]) is some(symbol) { symbols.scale_is_ignored(symbol, a[k], b[k], scale) }
+  }
+
+  prove every k in 0..10 { next_in(a, k) == next_in(b, k) } by {
+    if 0 < k < 9 {
+      prove size_of(b[k]) == scale * size_of(a[k])
+        and size_of(b[k - 1]) == scale * size_of(a[k - 1])
+      symbols.scaling_keeps_order(4 * size_of(a[k]), 5 * size_of(a[k - 1]), scale)
+      symbols.scaling_keeps_order(4 * size_of(a[k - 1]), 5 * size_of(a[k]), scale)
+    }
+  }
+
+  count = reach(a, 8)
+  prove reach(b, 8) == count
+  if next_in(a, count) is some(tip) { symbols.scale_is_ignored(tip, a[count], b[count], scale) }
+  unfold trusted(a, guard_of(p, side), side)
+  unfold trusted(b, guard_of(p, side), side)
+}

@@ -38,3 +38,37 @@ proof fn found_by_signature(symbol: Symbol, widths: Widths) {
 spec fn rounds_to(pair: Int, whole: Int, modules: Int) -> Bool {
   -whole <= 2 * (12 * pair - modules * whole) < whole
 }
+
+pub spec fn is_scaled(widths: Widths, scaled: Widths, scale: Int) -> Bool {
+  every at in 0..runs_per_symbol { scaled[at] == scale * widths[at] }
+}
+
+pub proof fn scaling_keeps_order(a: Int, b: Int, scale: Int) {
+  require scale >= 1
+
+  claim (scale * a <= scale * b) == (a <= b)
+}
+
+pub proof fn scale_is_ignored(symbol: Symbol, widths: Widths, scaled: Widths, scale: Int) {
+  require scale >= 1, is_scaled(widths, scaled, scale)
+
+  claim symbol.matches(scaled) == symbol.matches(widths)
+  claim symbol.is_near(scaled) == symbol.is_near(widths)
+
+  whole = size_of(widths)
+  prove size_of(scaled) == scale * whole
+  prove scaled.has(0) == widths.has(0)
+  prove every at in 0..4 {
+    (-size_of(scaled) <= 2 * symbol.error(scaled, at) < size_of(scaled))
+        == (-whole <= 2 * symbol.error(widths, at) < whole)
+      and (-size_of(scaled) <= 3 * symbol.error(scaled, at) <= size_of(scaled))
+        == (-whole <= 3 * symbol.error(widths, at) <= whole)
+  } by {
+    error = symbol.error(widths, at)
+    prove symbol.error(scaled, at) == scale * error
+    scaling_keeps_order(-whole, 2 * error, scale)
+    scaling_keeps_order(whole, 2 * error, scale)
+    scaling_keeps_order(-whole, 3 * error, scale)
+    scaling_keeps_order(3 * error, whole, scale)
+  }
+}
