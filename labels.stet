@@ -42,6 +42,12 @@ pub InvalidText is Shown {
 
 // Makes the label for 13 characters from 0-9, A-Z and -, by adding their check character.
 pub fn Label.parse(text: Str) -> Label fails InvalidText {
+  claim never panics
+  claim succeeds == (text.size == 13 and every byte in text.bytes { alphabet.bytes.has(byte) })
+  claim if succeeds {
+    every at in 0..13 { alphabet[result.characters[at]] == text[at] }
+  }
+
   if text.bytes.find_where(byte => not alphabet.bytes.has(byte)) is some(at) {
     fail :bad_character_at(at)
   }
@@ -50,11 +56,15 @@ pub fn Label.parse(text: Str) -> Label fails InvalidText {
 
   var characters: Characters = [0; label_size]
   for at in 0..text_size {
+    invariant every done in 0..at { alphabet[characters[done]] == text[done] }
+
     characters[at] = Character(alphabet.bytes.find_or_end(text[at]))
   }
 
   doubled = 2 * remainder_of(characters[..text_size])
+  spec unchecked = characters
   characters[text_size] = Character((passing_remainder - doubled).floor_mod(alphabet_size))
+  proof same_sum(unchecked[..text_size], characters, text_size)
   Label.checked(characters) else panic("the check character was worked out to pass")
 }
 
@@ -94,4 +104,12 @@ pub spec fn weighted_sum(characters: [Character], count: Int) -> Int {
   } else {
     0
   }
+}
+
+pub proof fn same_sum(a: [Character], b: [Character], count: Int) {
+  require count <= a.size, count <= b.size, every at in 0..count { a[at] == b[at] }
+
+  claim weighted_sum(a, count) == weighted_sum(b, count)
+
+  if count > 0 { same_sum(a, b, count - 1) }
 }

@@ -11,6 +11,8 @@ expect Label.parse("") fails :wrong_size(0)
 expect Label.parse("G1234986543210") fails :wrong_size(14)
 expect Label.parse("G12349865432a") fails :bad_character_at(12)
 expect Label.parse("GÖ23498654321") fails :bad_character_at(1)
+expect "{InvalidText.wrong_size(14)}" == "a label has 13 characters, not 14"
+expect "{InvalidText.bad_character_at(0)}" == "character 1 of the label isn't one of 0-9, A-Z and -"
 
 test "any one wrong character fails the check" {
   label = Label.parse("PKG-0042-ZQ7X")

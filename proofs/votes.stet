@@ -121,19 +121,12 @@ spec fn with_character(reading: Characters, at: Position, character: Character) 
   changed
 }
 
-proof fn same_sum(a: Characters, b: Characters, size: Int) {
-  require not differ_before(a, b, size)
-  claim weighted_sum(a, size) == weighted_sum(b, size)
-
-  if size > 0 { same_sum(a, b, size - 1) }
-}
-
 proof fn goes_on(votes: Votes, a: Characters, at: Position, c: Character, remainder: Remainder) {
   require votes.leads_to(a, at, previous_remainder(remainder, c)),
     votes.counts[at][c] >= votes.min_votes
   claim votes.leads_to(with_character(a, at, c), at + 1, remainder)
 
-  same_sum(a, with_character(a, at, c), at)
+  labels.same_sum(a, with_character(a, at, c), at)
 }
 
 proof fn stay_real(votes: Votes, readings: Readings, longer: Readings, r: Remainder, at: Position) {
