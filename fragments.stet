@@ -96,9 +96,7 @@ pub fn Ring.flush(edit self, edit votes: Votes) {
 
     invariant recognize.calls.size <= 34 * bars
     invariant Votes.add.calls.size <= 28 * bars
-    invariant Ring.store.calls.size == done
     invariant @runs.size == runs.size + done
-    invariant every at in 0..runs.size + delay { run_at(@runs, at) == run_at(runs, at) }
     invariant if (old self).has_cast(old votes) { @has_cast(votes) }
 
     @store(unseen, edit votes)
@@ -201,7 +199,7 @@ fn Ring.read_fragment(
     invariant reach(row, 8) >= count
 
     widths = @symbol_at(neighbor(bar, distance * side, sweep), sweep)
-    prove widths == row[distance] by { cases sweep > 0, side > 0 }
+    prove widths == row[distance]
     prove recognize(widths) == symbol_in(widths)
     if not is_similar_size(total(widths), last_total) { break }
     last_total = total(widths)
@@ -226,7 +224,7 @@ fn Ring.read_fragment(
   // character. So the last one, which has no symbol after it to vouch for it, has to fit better.
   if count > 0 and not is_closed {
     tip = @symbol_at(neighbor(bar, count * side, sweep), sweep)
-    prove tip == row[count] by { cases sweep > 0, side > 0 }
+    prove tip == row[count]
     if not Symbol.character(characters[count - 1]).fits_closely(tip) { count -= 1 }
   }
 

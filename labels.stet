@@ -56,15 +56,11 @@ pub fn Label.parse(text: Str) -> Label fails InvalidText {
 
   var characters: Characters = [0; label_size]
   for at in 0..text_size {
-    invariant every done in 0..at { alphabet[characters[done]] == text[done] }
-
     characters[at] = Character(alphabet.bytes.find_or_end(text[at]))
   }
 
   doubled = 2 * remainder_of(characters[..text_size])
-  spec unchecked = characters
   characters[text_size] = Character((passing_remainder - doubled).floor_mod(alphabet_size))
-  proof same_sum(unchecked[..text_size], characters, text_size)
   Label.checked(characters) else panic("the check character was worked out to pass")
 }
 
@@ -104,12 +100,4 @@ pub spec fn weighted_sum(characters: [Character], count: Int) -> Int {
   } else {
     0
   }
-}
-
-pub proof fn same_sum(a: [Character], b: [Character], count: Int) {
-  require count <= a.size, count <= b.size, every at in 0..count { a[at] == b[at] }
-
-  claim weighted_sum(a, count) == weighted_sum(b, count)
-
-  if count > 0 { same_sum(a, b, count - 1) }
 }

@@ -61,7 +61,6 @@ pub fn Decoder.push_all(edit self, first: Shade, widths: [u32]) {
     invariant @ring.runs
       == if done == 0 { old @ring.runs } else { ready_for(old @ring.runs, first) + widths[..done] }
     invariant is_dark == ((first == :dark) == (done % 2 == 0))
-    invariant @ring.has_cast(@tally)
     invariant symbols.recognize.calls.size <= 34 * done
     invariant Votes.add.calls.size <= 28 * done
     invariant Ring.store.calls.size == @ring.runs.size - (old @ring.runs).size

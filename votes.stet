@@ -167,7 +167,6 @@ pub fn Votes.outcome(self) -> Outcome {
       any c: Character { c != leaders[p] and @counts[p][c] >= @min_votes }
     }
 
-    invariant has_rival or not is_disputed
     invariant is_disputed == any p in 0..position { not missing[p] and not @wins(p, leaders[p]) }
 
     (leader, rival_votes) = rank(counts)
@@ -222,6 +221,7 @@ fn Votes.has_two_labels(self) -> Bool {
       every b: Characters { @are_counted(a, b, readings, position) }
     }
 
+    // No reading is made up.
     invariant every r: Remainder { @are_real(readings[r], r, position) }
     invariant next_remainder.calls.size <= position * 37 * 37
 
@@ -253,11 +253,6 @@ fn extended(readings: Readings, counts: Counts, min_votes: MinVotes) -> Readings
 
   var longer: Readings = [0; alphabet_size]
   for character in 0..alphabet_size {
-    invariant carries(readings, longer, counts, min_votes, character)
-    invariant every r: Remainder {
-      is_earned(longer[r], r, readings, counts, min_votes, character)
-    }
-
     invariant next_remainder.calls.size <= character * 37
 
     if counts[character] >= min_votes { add_readings(edit longer, readings, Character(character)) }
@@ -280,21 +275,6 @@ fn add_readings(edit longer: Readings, readings: Readings, character: Character)
   claim next_remainder.calls.size <= 37
 
   for remainder in 0..alphabet_size {
-    invariant next_remainder.calls.size == remainder
-    invariant every r: Remainder {
-      longer[r]
-        <= (old longer)[r]
-          + if previous_remainder(r, character) < remainder {
-            readings[previous_remainder(r, character)]
-          } else {
-            0
-          }
-    }
-
-    prove previous_remainder(next_remainder(remainder, character), character) == remainder by {
-      cases remainder
-    }
-
     next = next_remainder(remainder, character)
     longer[next] = u8(min(2, Int(longer[next]) + readings[remainder]))
   }

@@ -21,18 +21,11 @@ proof fn same_row(a: [u32], b: [u32], bar: Int, sweep: Direction, side: Directio
   require every at in 0..bar + 54 { run_at(a, at) == run_at(b, at) }
 
   claim row_at(a, bar, sweep, side) == row_at(b, bar, sweep, side)
-
-  prove every at in bar - 48..=bar + 48 { widths_at(a, at, sweep) == widths_at(b, at, sweep) } by {
-    unfold widths_at(a, at, sweep)
-    unfold widths_at(b, at, sweep)
-  }
 }
 
 // No guard starts at a run that wasn't seen.
 pub proof fn needs_a_bar(runs: [u32], bar: Int, sweep: Direction, side: Direction) {
   claim run_at(runs, bar) != 0 or symbol_in(row_at(runs, bar, sweep, side)[0]) is none
-
-  unfold widths_at(runs, bar, sweep)
 }
 
 // Counting by guards, as the ring does, comes to the same as counting by characters.
@@ -40,6 +33,8 @@ pub proof fn each_crossing_votes_once(runs: [u32], p: Position, c: Character) {
   claim votes_before(runs, runs.size, p, c) == times_read(runs, p, c)
 
   counted_up_to(runs, runs.size, p, c)
+
+  // The same holds for each sweep and side.
   none_are_left(runs, 1, 1, p, c)
   none_are_left(runs, 1, -1, p, c)
   none_are_left(runs, -1, 1, p, c)
@@ -71,6 +66,7 @@ proof fn counted_up_to(runs: [u32], end: Int, p: Position, c: Character) {
       + votes_up_to(runs, end, -1, -1, p, c)
 
   if end == 0 {
+    // No character starts before the first run, on any sweep or side.
     none_at_first(runs, 1, 1, p, c)
     none_at_first(runs, 1, -1, p, c)
     none_at_first(runs, -1, 1, p, c)
@@ -89,6 +85,8 @@ proof fn one_more_bar(runs: [u32], bar: Int, sweep: Direction, p: Position, c: C
       + one_if(bar % 2 == 0 and is_read(runs, bar, sweep, p, c))
 
   one_row_only(runs, bar, sweep, 1, p, c, -1, p, c)
+
+  // Each side adds its own vote, and at most one of them has one.
   one_more_row(runs, bar, sweep, 1, p, c)
   one_more_row(runs, bar, sweep, -1, p, c)
 }
@@ -152,8 +150,6 @@ proof fn is_unbroken(runs: [u32], bar: Int, sweep: Direction) {
       run_at(runs, if sweep > 0 { bar + step } else { bar - step }) != 0
     }
   }
-
-  unfold widths_at(runs, bar, sweep)
 }
 
 // No six runs are in two rows that both vote for them.
@@ -205,10 +201,8 @@ proof fn nearest_guard(
 
   claim p == q and c == d
 
-  near = row_at(runs, guard_bar(bar, sweep, side, p), sweep, side)
   far = row_at(runs, guard_bar(bar, sweep, side, q), sweep, side)
   gap = distance_to(q, side) - distance_to(p, side)
-  prove far[gap] == near[0]
   prove gap == 0 or next_in(far, gap) is some(:character(_))
 }
 
@@ -234,16 +228,12 @@ proof fn first_guard_wins(
     count = reach(back, 8)
     prove distance_to(q, -1) <= count <= 7
     prove distance_to(p, 1) <= reach(ahead, 8)
-    prove every k in 0..9 {
-      if 0 <= gap - k < 9 { back[k] == ahead[gap - k] }
-    }
 
     prove count < gap by {
       prove gap > 8 or next_in(back, gap) is not some(:character(_))
     }
 
     prove back[count] == ahead[gap - count] and back[count + 1] == ahead[gap - count - 1]
-    prove next_in(ahead, gap - count) is some(:character(_))
     prove gap - count == 1 or next_in(ahead, gap - count - 1) is some(:character(_))
     prove next_in(back, count + 1) is some(:guard(_))
   }
@@ -295,9 +285,6 @@ proof fn row_shows(
     row = row_at(runs, guard_bar(bar, sweep, side, p), sweep, side)
     far = distance_to(p, side)
     distance = if side > 0 { -far } else { far }
-    prove row[far] == widths_at(runs, bar, sweep)
-    prove Symbol.guard(guard_of(p, side))
-      .matches(widths_at(runs, along(bar, distance, sweep), sweep))
     prove every step in 6 * min(0, distance)..6 * max(0, distance) + 6 {
       run_at(runs, if sweep > 0 { bar + step } else { bar - step }) != 0
     } by {
@@ -306,14 +293,6 @@ proof fn row_shows(
       prove row[k] == widths_at(runs, along(bar, symbol, sweep), sweep)
       prove k == 0 or next_in(row, k) is some(:character(_))
       is_unbroken(runs, along(bar, symbol, sweep), sweep)
-      prove run_at(
-        runs,
-        if sweep > 0 {
-          along(bar, symbol, sweep) + (step - 6 * symbol)
-        } else {
-          along(bar, symbol, sweep) - (step - 6 * symbol)
-        },
-      ) != 0
     }
   }
 }
@@ -354,14 +333,6 @@ proof fn mirrored_votes(
 
 proof fn mirrored_row(runs: [u32], bar: Int, sweep: Direction, side: Direction) {
   claim row_at(runs.reversed(), bar, -sweep, side) == row_at(runs, runs.size - 1 - bar, sweep, side)
-
-  prove every at in bar - 48..=bar + 48 {
-    widths_at(runs.reversed(), at, -sweep) == widths_at(runs, runs.size - 1 - at, sweep)
-  } by {
-    cases sweep > 0
-    unfold widths_at(runs.reversed(), at, -sweep)
-    unfold widths_at(runs, runs.size - 1 - at, sweep)
-  }
 }
 
 // Runs are read the same way in any unit.
@@ -372,8 +343,9 @@ pub proof fn scale_is_ignored(runs: [u32], scaled: [u32], scale: Int, p: Positio
 
   claim times_read(scaled, p, c) == times_read(runs, p, c)
 
-  each_crossing_votes_once(runs, p, c)
+  // Both counts can be made a guard at a time.
   each_crossing_votes_once(scaled, p, c)
+  each_crossing_votes_once(runs, p, c)
   scaled_votes(runs, scaled, scale, runs.size, 1, 1, p, c)
   scaled_votes(runs, scaled, scale, runs.size, 1, -1, p, c)
   scaled_votes(runs, scaled, scale, runs.size, -1, 1, p, c)
@@ -398,12 +370,6 @@ proof fn scaled_votes(
 
   if end > 0 {
     scaled_votes(runs, scaled, scale, end - 1, sweep, side, p, c)
-    prove every at in end - 49..end + 48 {
-      is_scaled(widths_at(runs, at, sweep), widths_at(scaled, at, sweep), scale)
-    } by {
-      unfold widths_at(runs, at, sweep)
-      unfold widths_at(scaled, at, sweep)
-    }
 
     scaled_row(
       row_at(runs, end - 1, sweep, side),
@@ -437,14 +403,10 @@ proof fn scaled_row(
     if 0 < k < 9 {
       prove size_of(b[k]) == scale * size_of(a[k])
         and size_of(b[k - 1]) == scale * size_of(a[k - 1])
-      symbols.scaling_keeps_order(4 * size_of(a[k]), 5 * size_of(a[k - 1]), scale)
-      symbols.scaling_keeps_order(4 * size_of(a[k - 1]), 5 * size_of(a[k]), scale)
     }
   }
 
   count = reach(a, 8)
   prove reach(b, 8) == count
   if next_in(a, count) is some(tip) { symbols.scale_is_ignored(tip, a[count], b[count], scale) }
-  unfold trusted(a, guard_of(p, side), side)
-  unfold trusted(b, guard_of(p, side), side)
 }

@@ -25,14 +25,11 @@ proof fn found_by_signature(symbol: Symbol, widths: Widths) {
     == (signature(widths) is some(code) and symbol_by_signature[code] == symbol)
 
   table_is_right(symbol)
-  unfold symbol.matches(widths)
   whole = size_of(widths)
   prove every at in 0..4 {
     rounds_to(widths[at] + widths[at + 1], whole, symbol.pair(at) + min_pair)
       == (-whole <= 2 * symbol.error(widths, at) < whole)
   }
-
-  prove symbol.matches(widths) == (signature(widths) == symbol.code())
 }
 
 spec fn rounds_to(pair: Int, whole: Int, modules: Int) -> Bool {
@@ -66,9 +63,5 @@ pub proof fn scale_is_ignored(symbol: Symbol, widths: Widths, scaled: Widths, sc
   } by {
     error = symbol.error(widths, at)
     prove symbol.error(scaled, at) == scale * error
-    scaling_keeps_order(-whole, 2 * error, scale)
-    scaling_keeps_order(whole, 2 * error, scale)
-    scaling_keeps_order(-whole, 3 * error, scale)
-    scaling_keeps_order(3 * error, whole, scale)
   }
 }

@@ -121,14 +121,6 @@ spec fn with_character(reading: Characters, at: Position, character: Character) 
   changed
 }
 
-proof fn goes_on(votes: Votes, a: Characters, at: Position, c: Character, remainder: Remainder) {
-  require votes.leads_to(a, at, previous_remainder(remainder, c)),
-    votes.counts[at][c] >= votes.min_votes
-  claim votes.leads_to(with_character(a, at, c), at + 1, remainder)
-
-  labels.same_sum(a, with_character(a, at, c), at)
-}
-
 proof fn stay_real(votes: Votes, readings: Readings, longer: Readings, r: Remainder, at: Position) {
   require every s: Remainder { votes.are_real(readings[s], s, at) }
   require is_earned(longer[r], r, readings, votes.counts[at], votes.min_votes, alphabet_size)
@@ -142,7 +134,5 @@ proof fn stay_real(votes: Votes, readings: Readings, longer: Readings, r: Remain
         votes.leads_to(with_character(a, at, c), at + 1, r)
       }
     }
-  } by {
-    goes_on(votes, a, at, c, r)
   }
 }
