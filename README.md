@@ -68,10 +68,30 @@ Other print beside a label casts a stray vote now and then. If a parcel gets man
 Characters are 0-9, A-Z and `-`, and the check is ISO 7064 MOD 37-2, with `-` for its `*`. Each character or guard is three bars and three spaces in 12 modules (symbols.stet has the patterns). It's recognized by the widths of bar-and-space pairs as shares of its own width, so neither scale nor spreading ink matters. Only guards have a bar wider than 3 modules, and none reads the same backward, so a guard tells both the position and the direction of the characters beside it. No blank margin is needed.
 
 ## What's proved
-- After a gap, the decoder is identical to a new one, so nothing is combined across it.
-- A label is reported only if each of its characters has enough votes in the table, and its check character passes.
-- If the table has enough votes for two different labels that pass the check, the outcome is a conflict. If it has enough for one, no other label is reported.
-- A label that has enough votes everywhere and passes the check is reported, if no other character has enough.
-- No stream makes the decoder panic. Every call to it ends, and pushing a run looks up at most 34 symbols. The compiler also checks that no such call allocates.
+These hold for any calls to a decoder, with any runs. reading.stet defines when a character is *read*, by the rules for rows in NOTES.md.
 
-Turning runs into votes is only tested: against a plain reader, on every stretch of a label in both directions, at random scales, and on simulated parcels. So are which failure reason is given in all other cases, the 4 to 1 rule, drawing and printing a label, and the patterns' tolerance of misplaced edges. The rest of a run's work is in loops of a fixed length, which no claim counts. `Label.parse` checks the check character that it works out on every call. The package has never been tried on a real scanner.
+**From runs to votes**
+- After a gap, the decoder is identical to a new one, so nothing is combined across it.
+- The end of a sweep, a width of 0 and a repeated shade each leave a break. Every other run is taken just as it's given, by `push` and `push_all` alike.
+- Six runs are taken for a symbol exactly when none is 0, and their first four pairs round to its pattern's.
+- A parcel's outcome comes from a table with exactly one vote for each time that a character was read at a position, up to 65,535. The same six runs, read the same way round, never vote twice.
+- Each vote stands for six runs that match the character, and a guard as far from them as it's drawn, with no break between. So each character of a reported label was shown at its position at least `min_votes` times.
+- A parcel's runs give the same votes backward, or with every width multiplied by the same whole number.
+
+**From votes to an outcome**
+- A label is reported only if each of its characters has enough votes and leads by 4 to 1 any rival that has enough, and its check character passes. If that's all so and there's no conflict, it is reported.
+- The outcome is a conflict exactly when two different labels that pass the check each have enough votes everywhere. If one label does, no other is reported, and it's reported itself if no other character has enough.
+- The other reasons are given just as the table of outcomes says, and `:incomplete` names exactly the positions that lack votes.
+
+**Work and safety**
+- No stream makes the decoder panic, and every call to it ends. The compiler also checks that no such call allocates.
+- `push` and `end_sweep` look up at most 34 symbols and cast at most 28 votes, and `push_all` at most that for each run. `end_parcel` does at most 27 times that, and at most 19,180 steps of the check.
+- `Label.parse` accepts exactly the texts of 13 characters from the alphabet, keeps those characters, and never panics.
+
+## What's only tested
+- **That a printed label is read.** The proofs take the patterns and the alphabet as given, and say nothing of `draw` or of a label's text. Tests pin every pattern, and read drawn labels: every stretch of one in both directions, at random scales, and on simulated parcels.
+- **How well it stands up to noise:** the patterns' tolerance of misplaced edges, that no guard is seen across two symbols, and how rarely other print casts a vote. Print that happens to match is a vote like any other.
+- **Time.** The claims count lookups, votes and steps of the check, and wouldn't notice a loop that did none of those. So test/long_parcel.stet checks that a run takes at most 20 times as long in a parcel of 7 million as in a short one.
+- Which reason `Label.parse` gives for a bad text, and how an outcome is printed.
+
+The decoder's calls are also compared with a plain reader that shares only the patterns with them, in case the claims share a mistake with the code. The package has never been tried on a real scanner.
