@@ -11,7 +11,7 @@ SPEC.md is a brief, so these were decided here.
 2. A label is reported only if every position has enough agreeing votes and the check character passes.
 3. A parcel with two different complete labels is reported as a conflict, however much more often one was seen, and no other parcel is.
 4. A label whose pieces were all seen often enough, with nothing against them, is reported.
-5. A sweep gives the same votes in either direction and at any scale, and votes once for each character that it reads. Every vote is for a character that the runs showed at that position, with no break between it and its guard.
+5. A sweep gives the same votes in either direction and at any scale, and votes once for each character that it crosses. Every vote is for a character that the runs showed at that position, with no break between it and its guard.
 6. No stream can crash the decoder, make it allocate, or make one run take more than a fixed amount of work.
 
 ## Other rules

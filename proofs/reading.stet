@@ -297,8 +297,26 @@ proof fn row_shows(
   }
 }
 
-// Runs are read the same way backward. With an odd number of them, the dark ones stay dark.
+// Runs are read the same way backward. If the last one is light, a break goes in front of it when
+// they're turned round, so that the dark ones stay at even indexes.
 pub proof fn direction_is_ignored(runs: [u32], p: Position, c: Character) {
+  spec padded = if runs.size % 2 == 1 { runs } else { runs + [0] }
+
+  claim times_read(padded.reversed(), p, c) == times_read(runs, p, c)
+
+  mirrored(padded, p, c)
+  each_crossing_votes_once(runs, p, c)
+  each_crossing_votes_once(padded, p, c)
+  later_runs_are_ignored(runs, padded, runs.size, p, c)
+
+  // The break itself starts no guard.
+  needs_a_bar(padded, runs.size, 1, 1)
+  needs_a_bar(padded, runs.size, 1, -1)
+  needs_a_bar(padded, runs.size, -1, 1)
+  needs_a_bar(padded, runs.size, -1, -1)
+}
+
+proof fn mirrored(runs: [u32], p: Position, c: Character) {
   require runs.size % 2 == 1
 
   claim times_read(runs.reversed(), p, c) == times_read(runs, p, c)
