@@ -148,6 +148,9 @@ pub fn Symbol.fits_closely(self, widths: Widths) -> Bool {
   pattern = @pattern()
   whole = total(widths)
   for at in 0..4 {
+    // The pairs so far fit.
+    invariant every done in 0..at { -whole <= 3 * @error(widths, done) <= whole }
+
     measured = modules_per_symbol * (Int(widths[at]) + widths[at + 1])
     if 3 * (measured - (Int(pattern[at]) + pattern[at + 1]) * whole).abs() > whole { return false }
   }

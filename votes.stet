@@ -253,6 +253,12 @@ fn extended(readings: Readings, counts: Counts, min_votes: MinVotes) -> Readings
 
   var longer: Readings = [0; alphabet_size]
   for character in 0..alphabet_size {
+    // The characters so far have all been counted, and nothing else has.
+    invariant carries(readings, longer, counts, min_votes, character)
+    invariant every r: Remainder {
+      is_earned(longer[r], r, readings, counts, min_votes, character)
+    }
+
     invariant next_remainder.calls.size <= character * 37
 
     if counts[character] >= min_votes { add_readings(edit longer, readings, Character(character)) }
