@@ -26,12 +26,14 @@ const unseen: u32 = 0
 // Dark runs are in the even slots. A slot's number is a u8, and is meant to wrap around.
 // `runs` is all that has been stored, which only proofs keep. The slots hold the last 256.
 pub type Ring { widths: [u32; 256], next: u8, pub readonly runs: ProofOnly<List<u32>> }
-  claim @next == @runs.size % 256
   claim every at in @runs.size - 256..@runs.size { @widths[at.floor_mod(256)] == run_at(@runs, at) }
 
 pub fn Ring.new() -> Ring {
   Ring { widths: [unseen; 256], next: 0, runs: proof_only([]) }
 }
+
+// This isn't the type's claim, since `store` looks at a bar before it moves on, which is faster.
+pub spec fn Ring.is_in_step(self) -> Bool { @next == @runs.size % 256 }
 
 // The index in `runs` of the one that has just waited long enough.
 spec fn Ring.due(self) -> Int { @runs.size - 1 - delay }
@@ -51,6 +53,9 @@ pub spec fn ready_for(runs: [u32], shade: Shade) -> [u32] {
 }
 
 pub inline fn Ring.push(edit self, shade: Shade, width: u32, edit votes: Votes) {
+  proved require @is_in_step()
+
+  claim @is_in_step()
   claim @runs == ready_for(old @runs, shade) + [width]
   claim if (old self).has_cast(old votes) { @has_cast(votes) }
 
@@ -61,6 +66,9 @@ pub inline fn Ring.push(edit self, shade: Shade, width: u32, edit votes: Votes) 
 
 // Keeps the runs that follow from joining those that came before.
 pub fn Ring.cut(edit self, edit votes: Votes) {
+  proved require @is_in_step()
+
+  claim @is_in_step()
   claim @runs == old @runs + [0]
   claim if (old self).has_cast(old votes) { @has_cast(votes) }
 
@@ -70,6 +78,8 @@ pub fn Ring.cut(edit self, edit votes: Votes) {
 // Looks at the bars that are still waiting.
 pub fn Ring.flush(edit self, edit votes: Votes) {
   spec runs = old @runs
+
+  proved require @is_in_step()
 
   claim if (old self).has_cast(old votes) {
     every p: Position {
@@ -96,7 +106,7 @@ pub fn Ring.flush(edit self, edit votes: Votes) {
 
     invariant recognize.calls.size <= 34 * bars
     invariant Votes.add.calls.size <= 28 * bars
-    invariant @runs.size == runs.size + done
+    invariant @is_in_step() and @runs.size == runs.size + done
     invariant if (old self).has_cast(old votes) { @has_cast(votes) }
 
     @store(unseen, edit votes)
@@ -104,6 +114,9 @@ pub fn Ring.flush(edit self, edit votes: Votes) {
 }
 
 inline fn Ring.store(edit self, width: u32, edit votes: Votes) {
+  proved require @is_in_step()
+
+  claim @is_in_step()
   claim @runs == old @runs + [width]
   claim if (old self).has_cast(old votes) { @has_cast(votes) }
 
@@ -111,9 +124,7 @@ inline fn Ring.store(edit self, width: u32, edit votes: Votes) {
   claim recognize.calls.size <= 34 * one_if((old @runs).size % 2 == 0)
   claim Votes.add.calls.size <= 28 * one_if((old @runs).size % 2 == 0)
 
-  slot = @next
-  @widths[slot] = width
-  @next = slot +% 1
+  @widths[@next] = width
   @runs = proof_only(@runs + [width])
   prove every p: Position {
     every c: Character {
@@ -130,11 +141,13 @@ inline fn Ring.store(edit self, width: u32, edit votes: Votes) {
     reading.needs_a_bar(@runs, @due(), -1, -1)
   }
 
-  if slot % 2 == 0 {
-    bar = slot -% delay
+  if @next % 2 == 0 {
+    bar = @next -% delay
     @look_for_guard(bar, 1, edit votes)
     @look_for_guard(bar, -1, edit votes)
   }
+
+  @next = @next +% 1
 }
 
 // The six runs that start at a bar. `sweep` is -1 if the beam crossed the label from its end.

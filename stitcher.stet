@@ -17,7 +17,7 @@ pub type Outcome = votes.Outcome
 
 // Reads one scanner's stream, a parcel at a time. It's about 2 KB, and owns no other memory.
 pub type Decoder { ring: Ring, tally: Votes }
-  claim @ring.has_cast(@tally)
+  claim @ring.is_in_step() and @ring.has_cast(@tally)
   claim every pub method { @tally.min_votes == old @tally.min_votes }
 
 // `min_votes` is how many times each character has to be read.
