@@ -65,6 +65,22 @@ test "one sweep may cross two labels" {
   expect decoder.end_parcel() == if other == first() { :label(first()) } else { :conflict }
 }
 
+test "a Code 128 beside a label doesn't dispute it" {
+  // This is Code 128 for 1080, with one edge out of place by a twentieth of a module.
+  var other = "2112322213121112421122142331112".bytes.map(digit => u32(digit - '0') * 20)
+  other[15] += 1
+  other[16] -= 1
+
+  var decoder = Decoder.new()
+  for _ in 0..2 {
+    decoder.sweep(first())
+    decoder.push_all(:dark, other)
+    decoder.end_sweep()
+  }
+
+  expect decoder.end_parcel() == :label(first())
+}
+
 fn random_label(edit rng: random.Rng) -> Label {
   alphabet = "0123456789ABCDEFGHIJKLMNOPQRSTUVWXYZ-"
   Label.parse(List.filled_by(13, _ => "{Char(alphabet[rng.below(37)])}").join(""))
