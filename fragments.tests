@@ -118,3 +118,25 @@ test "a fragment's last character has to fit more closely than the others" {
   expect read(drawn[12..54]) == "00111110000000"
   expect read(drawn[..54]) == "11111110000000"
 }
+
+// Code 128, EAN and UPC are made of such runs, and often have a character or two by chance.
+test "no six runs of 1 to 4 modules anchor a character or two, even with their edges a little off" {
+  characters = pieces([1, 2])
+  for code in 0..4.pow(6) {
+    modules = List.filled_by(6, at => 1 + ((code >> (2 * at)) & 3))
+    for signs in 0..1 << 7 {
+      // Each edge is off by a twentieth of a module, one way or the other.
+      var widths: Widths = [0; 6]
+      for at, edit width in widths {
+        width = u32(40 * modules[at] + 4 * (((signs >> (at + 1)) & 1) - ((signs >> at) & 1)))
+      }
+
+      if recognize_guard(widths) is none { continue }
+      for size in [6, 12] {
+        row = characters[..size].map(width => width * u32(total(widths) / 12))
+        expect read(widths[..] + row) == "00000000000000"
+        expect read(row + widths[..]) == "00000000000000"
+      }
+    }
+  }
+}

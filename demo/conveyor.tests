@@ -51,3 +51,32 @@ test "a slow parcel's thousand sweeps don't make a false conflict" {
   expect count_read(12, (label, edit rng) => Sticker { ..battered(label, edit rng), pitch: 0.1 })
     == 12
 }
+
+// Forty sweeps over a barcode in the style of Code 128, whose symbols are six runs of 1 to 4
+// modules that add up to 11. Unlike clutter, it looks the same to every sweep.
+fn Sticker.other_barcode(self, edit rng: Rng) -> List<List<u32>> {
+  var edges: List<F64> = [0.0], x = 0.0
+  while edges.size < 14 * 6 {
+    widths = List.filled_by(6, _ => 1 + rng.below(4))
+    if widths.sum() != 11 { continue }
+    for width in widths {
+      x += F64(width)
+      edges.push(x)
+    }
+  }
+
+  edges.push(x + 2.0)
+  List.filled_by(40, _ => @measure(edges, 0.0, edit rng))
+}
+
+test "labels are read though each parcel has another barcode too" {
+  var rng = random.new(7), decoder = Decoder.new(), lost = 0
+  for _ in 0..400 {
+    sticker = Sticker { label: random_label(edit rng), tilt: 15.0 }
+    scan(edit decoder, sticker.sweeps(edit rng))
+    scan(edit decoder, sticker.other_barcode(edit rng))
+    if decoder.end_parcel() != :label(sticker.label) { lost += 1 }
+  }
+
+  expect lost == 0
+}
