@@ -19,7 +19,7 @@ SPEC.md is a brief, so these were decided here.
 - Characters vote only if an unbroken row of them reaches a guard, so those between two damaged spots don't.
 - A row doesn't vote at all if it shows a guard too soon, too late or out of order, as a fold can make it.
 - A row ends where a symbol is over a quarter wider than its neighbor.
-- A row's last character has to fit within a third of a module, where the others get half of one.
+- A row's last character has to fit within a third of a module, where the others get half of one. So does its guard, if the row has only one or two characters.
 - Two copies of the same label aren't a conflict, and their votes add up.
 - The check character only accepts or rejects the leading characters. It never chooses among rivals, or fills in a missing one.
 - A count stops at 65,535 votes.

@@ -20,6 +20,9 @@ pub type Shade = light | dark
 // The runs that a bar waits for: its own symbol, half a label, and the guard after that.
 const delay = (half_size + 2) * runs_per_symbol
 
+// Other print often has this many characters in a row by chance, and seldom more.
+const short_row = 2
+
 // Stands in for a run that wasn't seen. No symbol contains one, so no fragment crosses one.
 const unseen: u32 = 0
 
@@ -232,6 +235,10 @@ fn Ring.read_fragment(
   }
 
   prove count == reach(row, 8)
+
+  // Parts of other barcodes are just over half a module from a guard, and the least noise tips them
+  // in. So a guard with few characters to vouch for it has to fit better.
+  if count <= short_row and not Symbol.guard(guard).fits_closely(@symbol_at(bar, sweep)) { return }
 
   // Where the beam leaves a label, part of a character and the print beside it can pass for another
   // character. So the last one, which has no symbol after it to vouch for it, has to fit better.

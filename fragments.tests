@@ -119,6 +119,20 @@ test "a fragment's last character has to fit more closely than the others" {
   expect read(drawn[..54]) == "11111110000000"
 }
 
+test "a guard has to fit more closely if it has fewer than three characters" {
+  var drawn = draw(label()).map(width => width * 10)
+  drawn[48] += 4  // This moves an edge in the middle guard by 0.4 modules.
+  drawn[49] -= 4
+  expect read(drawn[36..66]) == "00000000000000"
+  expect read(drawn[30..66]) == "00001110000000"
+  expect read(drawn[36..72]) == "00000001110000"
+  expect read(drawn) == "11111111111111"
+
+  drawn[66] += 4  // A third character that fits too loosely to vote still counts as one.
+  drawn[67] -= 4
+  expect read(drawn[48..72]) == "00000001100000"
+}
+
 // Code 128, EAN and UPC are made of such runs, and often have a character or two by chance.
 test "no six runs of 1 to 4 modules anchor a character or two, even with their edges a little off" {
   characters = pieces([1, 2])

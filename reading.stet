@@ -80,6 +80,7 @@ pub spec fn trusted(row: [Widths], guard: Guard, side: Direction) -> Int {
 
   count = reach(row, 8)
   if count > 7 { return 0 }
+  if count < 3 and not Symbol.guard(guard).is_near(row[0]) { return 0 }
 
   // A row that ends at another guard has to be a whole half, and belongs to the first of the two.
   if next_in(row, count + 1) is some(:guard(other)) {

@@ -427,4 +427,5 @@ proof fn scaled_row(
   count = reach(a, 8)
   prove reach(b, 8) == count
   if next_in(a, count) is some(tip) { symbols.scale_is_ignored(tip, a[count], b[count], scale) }
+  symbols.scale_is_ignored(Symbol.guard(guard_of(p, side)), a[0], b[0], scale)
 }

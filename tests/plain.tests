@@ -72,9 +72,13 @@ fn vote(row: [Seen], edit counts: Counts) {
     before = row.get(from - 1)?.code
     after = row.get(to)?.code
     if first_position(before, to - from, after) is some(first) {
+      guard = if before is none { row[to] } else { row[from - 1] }
+      is_anchored = guard.is_close or to - from >= 3
       for at in from..to {
         is_tip = (at == from and before is none) or (at == to - 1 and after is none)
-        if row[at].is_close or not is_tip { counts[first + at - from][row[at].code] += 1 }
+        if is_anchored and (row[at].is_close or not is_tip) {
+          counts[first + at - from][row[at].code] += 1
+        }
       }
     }
 
