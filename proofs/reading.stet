@@ -133,6 +133,7 @@ proof fn no_votes_between(
 proof fn none_at_first(runs: [u32], sweep: Direction, side: Direction, p: Position, c: Character) {
   claim votes_up_to(runs, 0, sweep, side, p, c) == 0
 
+  // A guard is at most 48 runs before the character that it anchors.
   no_votes_between(runs, -48, guard_bar(0, sweep, side, p), sweep, side, p, c)
 }
 
@@ -235,6 +236,8 @@ proof fn first_guard_wins(
 
     prove back[count] == ahead[gap - count] and back[count + 1] == ahead[gap - count - 1]
     prove gap - count == 1 or next_in(ahead, gap - count - 1) is some(:character(_))
+
+    // So only the earlier guard can have ended the later one's row.
     prove next_in(back, count + 1) is some(:guard(_))
   }
 }
@@ -290,6 +293,8 @@ proof fn row_shows(
     } by {
       symbol = step.floor_div(6)
       k = far - symbol.abs()
+
+      // Each run on the way is in a symbol of the row, and no symbol has a break.
       prove row[k] == widths_at(runs, along(bar, symbol, sweep), sweep)
       prove k == 0 or next_in(row, k) is some(:character(_))
       is_unbroken(runs, along(bar, symbol, sweep), sweep)
