@@ -37,13 +37,13 @@ test "all seven edges may be off by a seventh of a module at once" {
   }
 }
 
-test "one inner edge that's off by up to a module never gives another symbol" {
+test "one edge that's off by up to a module never gives another symbol" {
   for symbol in all_symbols() {
-    for edge in 1..6 {
+    for edge in 0..=6 {
       for error in -10..=10 {
         var widths = scaled(symbol.pattern(), 10)
-        widths[edge - 1] = u32(Int(widths[edge - 1]) + error)
-        widths[edge] = u32(Int(widths[edge]) - error)
+        if edge > 0 { widths[edge - 1] = u32(Int(widths[edge - 1]) + error) }
+        if edge < 6 { widths[edge] = u32(Int(widths[edge]) - error) }
         expect (recognize(widths) else symbol) == symbol
       }
     }
