@@ -47,7 +47,7 @@ test "two battered labels on a parcel are a conflict" {
 
 // Each sweep that leaves the label is a chance of a stray vote. If there are many, they add up to a
 // second label.
-test "a slow parcel's thousand sweeps don't make a false conflict" {
+test "a slow parcel's thousand sweeps seldom make a false conflict" {
   expect count_read(12, (label, edit rng) => Sticker { ..battered(label, edit rng), pitch: 0.1 })
     == 12
 }
