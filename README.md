@@ -46,7 +46,9 @@ If several reasons apply to a parcel, its outcome is the first of them.
 | `:disputed` | At some position, two characters have enough votes and neither leads by 4 to 1. |
 | `:bad_check` | Every position is settled, but the check character is wrong. |
 
-Other print beside a label casts a stray vote now and then. If a parcel gets many hundreds of sweeps, raise `min_votes`, or strays may add up to a conflict.
+**A reported label can be wrong.** The check catches any one wrong character, but misses two or more about 1 time in 37. A fold can cause that, and so can pieces of two torn labels, and more votes don't help. NOTES.md has the rates.
+
+Other print beside a label casts a stray vote now and then. If a parcel gets many hundreds of sweeps, raise `min_votes`, or strays may add up to a conflict. In simulations, 5 was enough for 5,000 sweeps, and 20 for 20,000.
 
 ## The demo
 `stet build demo/main.stet -o tmp/demo && tmp/demo` sends parcels past a simulated scanner.
@@ -79,6 +81,8 @@ These hold for any calls to a decoder, with any runs. reading.stet defines when 
 - A parcel's runs give the same votes backward, or with every width multiplied by the same whole number.
 
 **From votes to an outcome**
+
+These are about the table's counts. They don't say that a label, or the two in a conflict, is printed on the parcel.
 - A label is reported only if each of its characters has enough votes and leads by 4 to 1 any rival that has enough, and its check character passes. If that's all so and there's no conflict, it is reported.
 - The outcome is a conflict exactly when two different labels that pass the check each have enough votes everywhere. If one label does, no other is reported, and it's reported itself if no other character has enough.
 - The other reasons are given just as the table of outcomes says, and `:incomplete` names exactly the positions that lack votes.
@@ -90,7 +94,7 @@ These hold for any calls to a decoder, with any runs. reading.stet defines when 
 
 ## What's only tested
 - **That a printed label is read.** The proofs take the patterns and the alphabet as given, and say nothing of `draw` or of a label's text. Tests pin every pattern, and read drawn labels: every stretch of one in both directions, at random scales, and on simulated parcels.
-- **How well it stands up to noise:** the patterns' tolerance of misplaced edges, that no guard is seen across two symbols, and how rarely other print casts a vote. Print that happens to match is a vote like any other.
+- **How well it stands up to noise:** the patterns' tolerance of misplaced edges, that no guard is seen across two symbols, and how rarely other print casts a vote, including barcodes in the style of Code 128. Print that happens to match is a vote like any other.
 - **Time.** The claims count lookups, votes and steps of the check, and wouldn't notice a loop that did none of those. So test/long_parcel.stet checks that a run takes at most 20 times as long in a parcel of 7 million as in a short one.
 - Which reason `Label.parse` gives for a bad text, and how an outcome is printed.
 
