@@ -42,6 +42,22 @@ pub fn scan(edit decoder: Decoder, sweeps: [List<u32>]) {
   }
 }
 
+// Sweeps over the same runs several times, with no noise.
+pub fn sweep(edit decoder: Decoder, runs: [u32], times: Int) {
+  for _ in 0..times {
+    decoder.push_all(:dark, runs)
+    decoder.end_sweep()
+  }
+}
+
+// The runs of a label whose modules from `from` to `to` are hidden in a fold.
+pub fn folded(label: Label, from: Int, to: Int) -> List<u32> {
+  var is_dark = List<Bool>()
+  for at, width in stitcher.draw(label) { is_dark.grow_by(width, at % 2 == 0) }
+  is_dark.remove_range(from, to)
+  is_dark.chunks_by(shade => shade).map(run => u32(run.size))
+}
+
 // Where each dark mark starts and ends, on the line y = offset + slope * x.
 fn Sticker.edges(self, offset: F64, slope: F64, edit rng: Rng) -> List<F64> {
   var enters = 0.0, leaves = length
