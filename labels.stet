@@ -101,3 +101,10 @@ pub spec fn weighted_sum(characters: [Character], count: Int) -> Int {
     0
   }
 }
+
+// So one or two misread characters never turn a label into another.
+pub proof fn labels_are_far_apart(a: Characters, b: Characters) {
+  require passes_check(a), passes_check(b)
+
+  claim a == b or range_list(0, label_size).count(p => a[p] != b[p]) >= 3
+}

@@ -25,6 +25,23 @@ test "any one wrong character fails the check" {
   }
 }
 
+test "any two wrong characters fail the check" {
+  label = Label.parse("PKG-0042-ZQ7X")
+  var passed = 0
+  for first in 0..label_size {
+    for second in 0..first {
+      for pair in 0..alphabet_size * alphabet_size {
+        var characters = copy label.characters
+        characters[first] = Character(pair / alphabet_size)
+        characters[second] = Character(pair % alphabet_size)
+        if characters != label.characters and Label.checked(characters) is not none { passed += 1 }
+      }
+    }
+  }
+
+  expect passed == 0
+}
+
 test "swapping any two different characters fails the check" {
   label = Label.parse("PKG-0042-ZQ7X")
   for first in 0..label_size {

@@ -118,6 +118,13 @@ pub fn Decoder.end_parcel(edit self) -> Outcome {
     }
   }
 
+  // One or two misread characters never give a wrong label, however often they're read.
+  claim every printed: Characters {
+    if labels.passes_check(printed) and (old self).misreads(printed) <= 2 {
+      result is not :conflict and if result is :label(label) { label.characters == printed }
+    }
+  }
+
   // It looks at the 27 bars that are still waiting, and never lists the table's 37^14 readings.
   claim symbols.recognize.calls.size <= 27 * 34
   claim Votes.add.calls.size <= 27 * 28
@@ -156,6 +163,15 @@ spec fn Decoder.has_read_rival(self, characters: Characters) -> Bool {
       c != characters[p] and times_read(@ring.runs, p, c) >= @tally.min_votes
     }
   }
+}
+
+// At how many positions another character than the printed one was read often enough to count.
+spec fn Decoder.misreads(self, printed: Characters) -> Int {
+  range_list(0, labels.label_size).count(p => {
+    any c: Character {
+      c != printed[p] and times_read(@ring.runs, p, c) >= @tally.min_votes
+    }
+  })
 }
 
 // The widths in modules of a label's bars and spaces, from its first bar to its last.

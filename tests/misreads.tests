@@ -1,7 +1,8 @@
 // Damage that changes what a label seems to say. Every sweep sees it alike, so votes don't help.
 
+import random
 import stitcher { Decoder, Label, MinVotes, draw }
-import ../demo/conveyor { folded, sweep }
+import ../demo/conveyor { folded, random_label, sweep }
 
 test "a fold that changes two characters is refused" {
   var decoder = Decoder.new(each(MinVotes(2), 50))
@@ -14,4 +15,16 @@ test "parts of two torn labels that pass the first check together are refused" {
   sweep(edit decoder, draw(Label.parse("PKG-0042-ZQ7X"))[..72], 8)
   sweep(edit decoder, draw(Label.parse("1Z999AN101234"))[54..], 2)
   expect decoder.end_parcel() == :bad_check
+}
+
+// Three or more wrong characters pass 1 time in 1,369, so about 4 of these are expected.
+test "halves of two labels are seldom joined" {
+  var rng = random.new(1), decoder = Decoder.new(1), joined = 0
+  for _ in 0..5000 {
+    sweep(edit decoder, draw(random_label(edit rng))[..54], 1)
+    sweep(edit decoder, draw(random_label(edit rng))[48..], 1)
+    if decoder.end_parcel() != :bad_check { joined += 1 }
+  }
+
+  expect joined <= 10
 }
