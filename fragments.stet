@@ -11,14 +11,15 @@ import ./reading {
   widths_at,
 }
 import ./symbols {
-  Guard, Symbol, Widths, half_size, recognize, recognize_guard, runs_per_symbol, total,
+  Guard, Symbol, Widths, left_size, recognize, recognize_guard, right_size, runs_per_symbol, total,
 }
 import ./votes { Position, Votes }
 
 pub type Shade = light | dark
 
-// The runs that a bar waits for: its own symbol, half a label, and the guard after that.
-const delay = (half_size + 2) * runs_per_symbol
+// The runs that a bar waits for: its own symbol, the longer half of a label, and the guard after
+// that.
+const delay = (right_size + 2) * runs_per_symbol
 
 // Other print often has this many characters in a row by chance, and seldom more.
 const short_row = 2
@@ -100,15 +101,15 @@ pub fn Ring.flush(edit self, edit votes: Votes) {
     }
   }
 
-  claim recognize.calls.size <= 27 * 34
-  claim Votes.add.calls.size <= 27 * 28
+  claim recognize.calls.size <= 30 * 36
+  claim Votes.add.calls.size <= 30 * 30
   claim Ring.store.calls.size <= delay
 
   for done in 0..delay {
     spec bars = (done + 1 - runs.size % 2) / 2
 
-    invariant recognize.calls.size <= 34 * bars
-    invariant Votes.add.calls.size <= 28 * bars
+    invariant recognize.calls.size <= 36 * bars
+    invariant Votes.add.calls.size <= 30 * bars
     invariant @is_in_step() and @runs.size == runs.size + done
     invariant if (old self).has_cast(old votes) { @has_cast(votes) }
 
@@ -124,8 +125,8 @@ inline fn Ring.store(edit self, width: u32, edit votes: Votes) {
   claim if (old self).has_cast(old votes) { @has_cast(votes) }
 
   // Only a bar sets off any work.
-  claim recognize.calls.size <= 34 * one_if((old @runs).size % 2 == 0)
-  claim Votes.add.calls.size <= 28 * one_if((old @runs).size % 2 == 0)
+  claim recognize.calls.size <= 36 * one_if((old @runs).size % 2 == 0)
+  claim Votes.add.calls.size <= 30 * one_if((old @runs).size % 2 == 0)
 
   @widths[@next] = width
   @runs = proof_only(@runs + [width])
@@ -198,8 +199,8 @@ fn Ring.read_fragment(
   proved require symbol_in(row[0]) == Symbol.guard(guard)
   proved require guard != if side > 0 { Guard.end } else { Guard.start }
 
-  claim recognize.calls.size <= half_size + 1
-  claim Votes.add.calls.size <= half_size
+  claim recognize.calls.size <= reading.half_size(guard, side) + 1
+  claim Votes.add.calls.size <= reading.half_size(guard, side)
   claim every p: Position {
     every c: Character {
       votes.counts[p][c]
@@ -207,12 +208,14 @@ fn Ring.read_fragment(
     }
   }
 
-  var characters: [Character; half_size] = [0; half_size], count = 0, is_closed = false
+  is_left = guard == if side > 0 { Guard.start } else { Guard.middle }
+  half_size = if is_left { left_size } else { right_size }
+  var characters: [Character; right_size] = [0; right_size], count = 0, is_closed = false
   var last_total = total(@symbol_at(bar, sweep))
   for distance in 1..=half_size + 1 {
     invariant count == distance - 1 and not is_closed and last_total == symbols.size_of(row[count])
     invariant every k in 0..count { next_in(row, k + 1) == Symbol.character(characters[k]) }
-    invariant reach(row, 8) >= count
+    invariant reach(row, 9) >= count
 
     widths = @symbol_at(neighbor(bar, distance * side, sweep), sweep)
     prove widths == row[distance]
@@ -234,7 +237,7 @@ fn Ring.read_fragment(
     }
   }
 
-  prove count == reach(row, 8)
+  prove count == reach(row, 9)
 
   // Parts of other barcodes are just over half a module from a guard, and the least noise tips them
   // in. So a guard with few characters to vouch for it has to fit better.
@@ -249,7 +252,12 @@ fn Ring.read_fragment(
   }
 
   prove count == trusted(row, guard, side)
-  guard_position = Int(guard) * half_size
+  guard_position = match guard {
+    :start => 0
+    :middle => left_size
+    :end => left_size + right_size
+  }
+
   for at in 0..count {
     invariant every p: Position {
       every c: Character {

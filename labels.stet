@@ -1,26 +1,29 @@
-// What a label says: 13 characters of text, and then an ISO 7064 MOD 37-2 check character.
+// What a label says: 13 characters of text, an ISO 7064 MOD 37-2 check character, and a second
+// check character that makes all 15 add up to a multiple of 37.
 
 const alphabet = "0123456789ABCDEFGHIJKLMNOPQRSTUVWXYZ-"
 
 pub const alphabet_size = 37
 pub const text_size = 13
-pub const label_size = text_size + 1
+pub const label_size = text_size + 2
 
 // An index into the alphabet.
 pub type Character = u8 where it < alphabet_size
 pub type Characters = [Character; label_size]
 
-// The check is worked out from left to right, and passes if it ends on this remainder.
-pub const passing_remainder = 1
+type Remainder = Int where 0 <= it < alphabet_size
 
-pub type Remainder = Int where 0 <= it < alphabet_size
+// The two checks are worked out together from left to right, and each keeps a remainder.
+pub data Remainders { first: Remainder, second: Remainder }
+
+pub const passing_remainders = Remainders { first: 1, second: 0 }
 
 pub type Label { internal readonly characters: Characters }
-  claim passes_check(@characters)
+  claim passes_checks(@characters)
 
 pub Label is Equal
 
-// The text, without its check character.
+// The text, without its check characters.
 pub Label is Shown {
   fn text(self) -> Text {
     var text = ""
@@ -40,7 +43,7 @@ pub InvalidText is Shown {
   }
 }
 
-// Makes the label for 13 characters from 0-9, A-Z and -, by adding their check character.
+// Makes the label for 13 characters from 0-9, A-Z and -, by adding their check characters.
 pub fn Label.parse(text: Str) -> Label fails InvalidText {
   claim never panics
   claim succeeds == (text.size == 13 and every byte in text.bytes { alphabet.bytes.has(byte) })
@@ -59,40 +62,61 @@ pub fn Label.parse(text: Str) -> Label fails InvalidText {
     characters[at] = Character(alphabet.bytes.find_or_end(text[at]))
   }
 
-  doubled = 2 * remainder_of(characters[..text_size])
-  characters[text_size] = Character((passing_remainder - doubled).floor_mod(alphabet_size))
-  Label.checked(characters) else panic("the check character was worked out to pass")
+  remainders = remainders_of(characters[..text_size])
+  first = (passing_remainders.first - 2 * remainders.first).floor_mod(alphabet_size)
+  second = (passing_remainders.second - remainders.second - first).floor_mod(alphabet_size)
+  characters[text_size] = Character(first)
+  characters[text_size + 1] = Character(second)
+  Label.checked(characters) else panic("the check characters were worked out to pass")
 }
 
-// Returns the label that has these characters, unless their check fails.
+// Returns the label that has these characters, unless either check fails.
 internal fn Label.checked(characters: Characters) -> Label? {
-  claim (result is not none) == passes_check(characters)
+  claim (result is not none) == passes_checks(characters)
   claim if result is some(label) { label.characters == characters }
 
-  if remainder_of(characters) == passing_remainder { Label { characters } } else { none }
+  if remainders_of(characters) == passing_remainders { Label { characters } } else { none }
 }
 
-pub fn next_remainder(remainder: Remainder, character: Character) -> Remainder {
-  (2 * remainder + character) % alphabet_size
+// Goes on by the character at this position. The first check doesn't cover the second.
+pub fn next_remainders(remainders: Remainders, position: Int, character: Character) -> Remainders {
+  Remainders {
+    first: if position <= text_size {
+      (2 * remainders.first + character) % alphabet_size
+    } else {
+      remainders.first
+    },
+    second: (remainders.second + character) % alphabet_size,
+  }
 }
 
-fn remainder_of(characters: [Character]) -> Remainder {
-  claim result == weighted_sum(characters, characters.size) % 37
-  claim next_remainder.calls.size <= characters.size
+fn remainders_of(characters: [Character]) -> Remainders {
+  claim result == remainders_after(characters, characters.size)
+  claim next_remainders.calls.size <= characters.size
 
-  var remainder: Remainder = 0
-  for character in characters { remainder = next_remainder(remainder, character) }
+  var remainders = Remainders { first: 0, second: 0 }
+  for position, character in characters {
+    remainders = next_remainders(remainders, position, character)
+  }
 
-  remainder
+  remainders
 }
 
-// The standard's rule: with weights of 1, 2, 4 and so on from the right, the sum is 1 modulo 37.
-pub spec fn passes_check(characters: [Character]) -> Bool {
-  weighted_sum(characters, characters.size) % 37 == 1
+// The first is the standard's rule: with weights of 1, 2, 4 and so on from the right, the sum of 14
+// characters is 1 modulo 37.
+pub spec fn passes_checks(characters: Characters) -> Bool {
+  weighted_sum(characters, 14) % 37 == 1 and plain_sum(characters, 15) % 37 == 0
+}
+
+pub spec fn remainders_after(characters: [Character], count: Int) -> Remainders {
+  Remainders {
+    first: weighted_sum(characters, min(count, 14)) % 37,
+    second: plain_sum(characters, count) % 37,
+  }
 }
 
 // The weighted sum of the first `count` characters.
-pub spec fn weighted_sum(characters: [Character], count: Int) -> Int {
+spec fn weighted_sum(characters: [Character], count: Int) -> Int {
   claim result >= 0
 
   if 0 < count <= characters.size {
@@ -102,9 +126,19 @@ pub spec fn weighted_sum(characters: [Character], count: Int) -> Int {
   }
 }
 
+spec fn plain_sum(characters: [Character], count: Int) -> Int {
+  claim result >= 0
+
+  if 0 < count <= characters.size {
+    plain_sum(characters, count - 1) + characters[count - 1]
+  } else {
+    0
+  }
+}
+
 // So one or two misread characters never turn a label into another.
 pub proof fn labels_are_far_apart(a: Characters, b: Characters) {
-  require passes_check(a), passes_check(b)
+  require passes_checks(a), passes_checks(b)
 
   claim a == b or range_list(0, label_size).count(p => a[p] != b[p]) >= 3
 }

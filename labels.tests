@@ -1,4 +1,4 @@
-test "the check character is ISO 7064's" {
+test "the first check character is ISO 7064's" {
   expect alphabet[Label.parse("G123498654321").characters[text_size]] == 'H'
 }
 

@@ -43,16 +43,16 @@ pub spec fn along(bar: Int, distance: Int, sweep: Direction) -> Int {
   if sweep > 0 { bar + 6 * distance } else { bar - 6 * distance }
 }
 
-// What may be a guard, and then the eight symbols on one side of it, nearest first.
+// What may be a guard, and then the nine symbols on one side of it, nearest first.
 pub spec fn row_at(runs: [u32], bar: Int, sweep: Direction, side: Direction) -> [Widths] {
   opaque
 
-  claim result.size == 9
-  claim every k in 0..9 {
+  claim result.size == 10
+  claim every k in 0..10 {
     result[k] == widths_at(runs, along(bar, if side > 0 { k } else { -k }, sweep), sweep)
   }
 
-  range_list(0, 9)
+  range_list(0, 10)
     .map(k => widths_at(runs, along(bar, if side > 0 { k } else { -k }, sweep), sweep))
 }
 
@@ -74,17 +74,23 @@ pub spec fn reach(row: [Widths], limit: Int) -> Int {
   if next_in(row, before + 1) is some(:character(_)) { before + 1 } else { before }
 }
 
+// How many characters are drawn on this side of a guard.
+pub spec fn half_size(guard: Guard, side: Direction) -> Int {
+  if guard == :start or (guard == :middle and side < 0) { 7 } else { 8 }
+}
+
 // How many of those characters are trusted.
 pub spec fn trusted(row: [Widths], guard: Guard, side: Direction) -> Int {
   opaque
 
-  count = reach(row, 8)
-  if count > 7 { return 0 }
+  count = reach(row, 9)
+  if count > half_size(guard, side) { return 0 }
   if count < 3 and not Symbol.guard(guard).is_near(row[0]) { return 0 }
 
   // A row that ends at another guard has to be a whole half, and belongs to the first of the two.
   if next_in(row, count + 1) is some(:guard(other)) {
-    return if side > 0 and count == 7 and Int(other) == Int(guard) + 1 { 7 } else { 0 }
+    is_whole = count == half_size(guard, side) and Int(other) == Int(guard) + 1
+    return if side > 0 and is_whole { count } else { 0 }
   }
 
   if next_in(row, count) is some(tip) and not tip.is_near(row[count]) { count - 1 } else { count }
@@ -97,8 +103,8 @@ pub spec fn guard_of(position: Position, side: Direction) -> Guard {
 
 // How many symbols that guard is from the position.
 pub spec fn distance_to(position: Position, side: Direction) -> Int {
-  place = if position < 7 { position } else { position - 7 }
-  if side > 0 { place + 1 } else { 7 - place }
+  (from, to) = if position < 7 { (0, 7) } else { (7, 15) }
+  if side > 0 { position - from + 1 } else { to - position }
 }
 
 pub spec fn votes_for(
@@ -109,7 +115,7 @@ pub spec fn votes_for(
 ) -> Bool {
   guard = guard_of(position, side)
   distance = distance_to(position, side)
-  row.size == 9
+  row.size == 10
     and symbol_in(row[0]) == Symbol.guard(guard)
     and distance <= trusted(row, guard, side)
     and symbol_in(row[distance]) == Symbol.character(character)
@@ -196,9 +202,9 @@ pub spec fn shows(
   character: Character,
 ) -> Bool {
   Symbol.character(character).matches(widths_at(runs, bar, sweep)) and any guard: Guard {
-    // The guards are symbols 0, 8 and 16 of a label.
-    distance = 8 * Int(guard) - if position < 7 { position + 1 } else { position + 2 }
-    -7 <= distance <= 7
+    // The guards are symbols 0, 8 and 17 of a label.
+    distance = [0, 8, 17][Int(guard)] - if position < 7 { position + 1 } else { position + 2 }
+    guard != (if position < 7 { Guard.end } else { Guard.start })
       and Symbol.guard(guard).matches(widths_at(runs, along(bar, distance, sweep), sweep))
       and every step in 6 * min(0, distance)..6 * max(0, distance) + 6 {
         run_at(runs, if sweep > 0 { bar + step } else { bar - step }) != 0

@@ -36,9 +36,9 @@ pub fn Decoder.push(edit self, shade: Shade, width: u32) {
   claim terminates
   claim @ring.runs == ready_for(old @ring.runs, shade) + [width]
 
-  // In each direction, that's one guard and the 8 symbols on either side of it.
-  claim symbols.recognize.calls.size <= 34
-  claim Votes.add.calls.size <= 28
+  // In each direction, that's one guard, the 8 symbols before it and the 9 after it.
+  claim symbols.recognize.calls.size <= 36
+  claim Votes.add.calls.size <= 30
   claim Ring.store.calls.size <= 2
 
   @ring.push(shade, width, edit @tally)
@@ -52,8 +52,8 @@ pub fn Decoder.push_all(edit self, first: Shade, widths: [u32]) {
   claim @ring.runs
     == if widths.is_empty() { old @ring.runs } else { ready_for(old @ring.runs, first) + widths }
 
-  claim symbols.recognize.calls.size <= 34 * widths.size
-  claim Votes.add.calls.size <= 28 * widths.size
+  claim symbols.recognize.calls.size <= 36 * widths.size
+  claim Votes.add.calls.size <= 30 * widths.size
   claim Ring.store.calls.size <= widths.size + 1
 
   var is_dark = first == :dark
@@ -61,8 +61,8 @@ pub fn Decoder.push_all(edit self, first: Shade, widths: [u32]) {
     invariant @ring.runs
       == if done == 0 { old @ring.runs } else { ready_for(old @ring.runs, first) + widths[..done] }
     invariant is_dark == ((first == :dark) == (done % 2 == 0))
-    invariant symbols.recognize.calls.size <= 34 * done
-    invariant Votes.add.calls.size <= 28 * done
+    invariant symbols.recognize.calls.size <= 36 * done
+    invariant Votes.add.calls.size <= 30 * done
     invariant Ring.store.calls.size == @ring.runs.size - (old @ring.runs).size
 
     @ring.push(if is_dark { :dark } else { :light }, width, edit @tally)
@@ -77,8 +77,8 @@ pub fn Decoder.end_sweep(edit self) {
   claim terminates
   claim @ring.runs == old @ring.runs + [0]
 
-  claim symbols.recognize.calls.size <= 34
-  claim Votes.add.calls.size <= 28
+  claim symbols.recognize.calls.size <= 36
+  claim Votes.add.calls.size <= 30
   claim Ring.store.calls.size <= 1
 
   @ring.cut(edit @tally)
@@ -120,16 +120,16 @@ pub fn Decoder.end_parcel(edit self) -> Outcome {
 
   // One or two misread characters never give a wrong label, however often they're read.
   claim every printed: Characters {
-    if labels.passes_check(printed) and (old self).misreads(printed) <= 2 {
+    if labels.passes_checks(printed) and (old self).misreads(printed) <= 2 {
       result is not :conflict and if result is :label(label) { label.characters == printed }
     }
   }
 
-  // It looks at the 27 bars that are still waiting, and never lists the table's 37^14 readings.
-  claim symbols.recognize.calls.size <= 27 * 34
-  claim Votes.add.calls.size <= 27 * 28
-  claim Ring.store.calls.size <= 54
-  claim labels.next_remainder.calls.size <= 14 * 37 * 37 + 14
+  // It looks at the 30 bars that are still waiting, and never lists the table's 37^15 readings.
+  claim symbols.recognize.calls.size <= 30 * 36
+  claim Votes.add.calls.size <= 30 * 30
+  claim Ring.store.calls.size <= 60
+  claim labels.next_remainders.calls.size <= 15 * 37 * 37 * 37 + 15
 
   // Nothing is carried across the gap.
   claim identical(self, Decoder.new(old @tally.min_votes))
@@ -151,9 +151,9 @@ pub fn Decoder.end_parcel(edit self) -> Outcome {
   outcome
 }
 
-// Whether these characters pass the check, and each was read often enough since the last gap.
+// Whether these characters pass both checks, and each was read often enough since the last gap.
 spec fn Decoder.has_read(self, characters: Characters) -> Bool {
-  labels.passes_check(characters)
+  labels.passes_checks(characters)
     and every p: Position { times_read(@ring.runs, p, characters[p]) >= @tally.min_votes }
 }
 

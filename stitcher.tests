@@ -5,8 +5,8 @@ import ./tests/plain { Event }
 fn first() -> Label { Label.parse("PKG-0042-ZQ7X") }
 fn second() -> Label { Label.parse("1Z999AA101234") }
 
-// Sweeps over some of a label's 17 symbols. Numbers 0, 8 and 16 are the guards.
-fn Decoder.sweep(edit self, label: Label, from: Int = 0, to: Int = 17, times: Int = 1) {
+// Sweeps over some of a label's 18 symbols. Numbers 0, 8 and 17 are the guards.
+fn Decoder.sweep(edit self, label: Label, from: Int = 0, to: Int = 18, times: Int = 1) {
   for _ in 0..times {
     @push_all(:dark, draw(label)[6 * from..6 * to])
     @end_sweep()
@@ -18,7 +18,7 @@ expect Decoder.new().end_parcel() == :no_barcode
 test "one whole sweep is one vote, which by default isn't enough" {
   var decoder = Decoder.new()
   decoder.sweep(first())
-  expect "{decoder.end_parcel()}" == "incomplete ??????????????"
+  expect "{decoder.end_parcel()}" == "incomplete ???????????????"
   decoder.sweep(first(), times: 2)
   expect decoder.end_parcel() == :label(first())
 }
@@ -27,32 +27,32 @@ test "pieces from the start, middle and end are joined" {
   var decoder = Decoder.new()
   decoder.sweep(first(), 0, 5, times: 2)
   decoder.sweep(first(), 5, 12, times: 2)
-  decoder.sweep(first(), 12, 17, times: 2)
+  decoder.sweep(first(), 12, 18, times: 2)
   expect decoder.end_parcel() == :label(first())
 }
 
 test "pieces aren't joined across a gap" {
   var decoder = Decoder.new()
   decoder.sweep(first(), 0, 8, times: 2)
-  expect "{decoder.end_parcel()}" == "incomplete .......???????"
-  decoder.sweep(first(), 8, 17, times: 2)
-  expect "{decoder.end_parcel()}" == "incomplete ???????......."
+  expect "{decoder.end_parcel()}" == "incomplete .......????????"
+  decoder.sweep(first(), 8, 18, times: 2)
+  expect "{decoder.end_parcel()}" == "incomplete ???????........"
 }
 
 test "a gap in the middle of a sweep splits it" {
   runs = draw(first())
   var decoder = Decoder.new(1)
   decoder.push_all(:dark, runs[..60])
-  expect "{decoder.end_parcel()}" == "incomplete ........??????"
+  expect "{decoder.end_parcel()}" == "incomplete ........???????"
   decoder.push_all(:dark, runs[60..])
-  expect "{decoder.end_parcel()}" == "incomplete ????????......"
+  expect "{decoder.end_parcel()}" == "incomplete ????????......."
 }
 
 test "two labels are a conflict, and the next parcel isn't" {
   var decoder = Decoder.new()
   decoder.sweep(first(), times: 50)
   decoder.sweep(second(), 0, 8, times: 2)
-  decoder.sweep(second(), 9, 17, times: 2)
+  decoder.sweep(second(), 9, 18, times: 2)
   expect decoder.end_parcel() == :conflict
   decoder.sweep(second(), times: 2)
   expect decoder.end_parcel() == :label(second())
@@ -210,7 +210,7 @@ test "two sweeps that would join into a whole label don't" {
   decoder.push_all(:dark, runs[..cut])
   decoder.end_sweep()
   decoder.push_all(if cut % 2 == 0 { :dark } else { :light }, runs[cut..])
-  expect "{decoder.end_parcel()}" == "incomplete ..?..........."
+  expect "{decoder.end_parcel()}" == "incomplete ..?............"
 }
 
 test "the decoder votes as the plain reader does on battered labels" {

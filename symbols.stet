@@ -1,14 +1,15 @@
 // How a label is drawn, and how one symbol is recognized from the widths of its runs.
 //
 // A symbol is a character or a guard. It's three bars and three spaces, bar first, in 12 modules.
-// A label is: start guard, 7 characters, middle guard, 7 characters, end guard, closing bar.
+// A label is: start guard, 7 characters, middle guard, 8 characters, end guard, closing bar.
 
 part proofs/symbols
 
 import ./labels { Character, Label, alphabet_size, label_size }
 
 pub const runs_per_symbol = 6
-pub const half_size = label_size / 2
+pub const left_size = 7
+pub const right_size = label_size - left_size
 pub const runs_per_label = (label_size + 3) * runs_per_symbol + 1
 const modules_per_symbol = 12
 
@@ -79,7 +80,7 @@ pub fn all_symbols() -> List<Symbol> {
 pub fn draw(label: Label) -> List<u32> {
   var widths = copy Symbol.guard(:start).pattern()[..]
   for position, character in label.characters {
-    if position == half_size { widths.extend(Symbol.guard(:middle).pattern()) }
+    if position == left_size { widths.extend(Symbol.guard(:middle).pattern()) }
     widths.extend(Symbol.character(character).pattern())
   }
 

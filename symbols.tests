@@ -88,24 +88,24 @@ test "a label is drawn as its guards and characters, and a closing bar" {
   expect widths.size == runs_per_label
   expect widths.chunks(6).map(symbol => symbol.map(width => "{width}").join("")).join(" ")
     == "135111 212331 112323 113133 113313 113331 132123 131331 "
-      + "125121 123312 123132 113331 113313 113133 112323 213213 216111 2"
+      + "125121 123312 123132 113331 113313 113133 112323 213213 313311 216111 2"
 }
 
 // The code, its claims and the plain reader all share the patterns and the alphabet. If two entries
 // changed places they'd still agree, and labels that are already printed would be misread.
 fn printed(text: Str) -> Text {
   symbols = draw(Label.parse(text)).chunks(6).map(runs => runs.map(width => "{width}").join(""))
-  (symbols[1..8] + symbols[9..16]).join(" ")
+  (symbols[1..8] + symbols[9..17]).join(" ")
 }
 
-test "every character keeps its pattern, and its value in the check" {
+test "every character keeps its pattern, and its value in the checks" {
   expect printed("0123456789ABC")
     == "111333 112323 113133 113313 113331 123132 123312 "
-      + "131133 131331 132123 132321 133113 133131 333111"
+      + "131133 131331 132123 132321 133113 133131 333111 331311"
   expect printed("DEFGHIJKLMNOP")
     == "133311 211233 212223 212331 213213 221232 223212 "
-      + "231231 232113 232221 233211 311133 311313 123132"
+      + "231231 232113 232221 233211 311133 311313 123132 131133"
   expect printed("OPQRSTUVWXYZ-")
     == "311133 311313 311331 312123 312321 313113 313311 "
-      + "321312 331113 331131 331311 332121 333111 313311"
+      + "321312 331113 331131 331311 332121 333111 313311 311133"
 }

@@ -3,8 +3,8 @@
 part proofs/votes
 
 import ./labels {
-  Character, Characters, Label, Remainder, alphabet_size, label_size, next_remainder, passes_check,
-  passing_remainder, weighted_sum,
+  Character, Characters, Label, Remainders, alphabet_size, label_size, next_remainders,
+  passes_checks, passing_remainders, remainders_after,
 }
 
 // A rival that has enough votes is only put down to misreads if it's outvoted by this many to one.
@@ -21,9 +21,9 @@ pub type Outcome =
   | label(Label)
   | no_barcode  // No character was read beside a guard.
   | incomplete(missing: [Bool; label_size])  // These positions lack enough agreeing votes.
-  | conflict  // Two different labels each have enough votes everywhere, and pass the check.
+  | conflict  // Two different labels each have enough votes everywhere, and pass both checks.
   | disputed  // At some position, two characters have enough votes and neither leads by 4 to 1.
-  | bad_check  // Every position is settled, but the check character is wrong.
+  | bad_check  // Every position is settled, but a check character is wrong.
 
 pub Outcome is Shown {
   fn text(self) -> Text {
@@ -70,7 +70,7 @@ pub spec fn Votes.supports(self, reading: Characters) -> Bool {
 }
 
 pub spec fn Votes.is_complete(self, reading: Characters) -> Bool {
-  @supports(reading) and passes_check(reading)
+  @supports(reading) and passes_checks(reading)
 }
 
 pub spec fn Votes.has_conflict(self) -> Bool {
@@ -136,14 +136,14 @@ pub fn Votes.outcome(self) -> Outcome {
     every p in 0..label_size { missing[p] == not @has_enough_at(p) }
   }
 
-  // Short of a conflict, the 4 to 1 rule picks the characters, and the check only judges them.
+  // Short of a conflict, the 4 to 1 rule picks the characters, and the checks only judge them.
   claim if @has_enough_everywhere() and result is not :conflict {
     (result is :disputed) == any p in 0..label_size { not @has_winner_at(p) }
   }
 
   claim every reading: Characters {
     if @settles_on(reading) and result is not :conflict {
-      if passes_check(reading) {
+      if passes_checks(reading) {
         result is :label(label) and label.characters == reading
       } else {
         result is :bad_check
@@ -152,7 +152,7 @@ pub fn Votes.outcome(self) -> Outcome {
   }
 
   claim if result is :label(label) { @settles_on(label.characters) }
-  claim next_remainder.calls.size <= 14 * 37 * 37 + 14
+  claim next_remainders.calls.size <= 15 * 37 * 37 * 37 + 15
 
   var leaders: Characters = [0; label_size], missing = [false; label_size]
   var has_votes = false, has_rival = false, is_disputed = false
@@ -184,7 +184,7 @@ pub fn Votes.outcome(self) -> Outcome {
   if has_rival and @has_two_labels() { return :conflict }
   if is_disputed { return :disputed }
 
-  // The check never picks among rivals, since each extra guess is a chance to pass it by luck.
+  // The checks never pick among rivals, since each extra guess is a chance to pass them by luck.
   label = Label.checked(leaders) else return :bad_check
   :label(label)
 }
@@ -204,84 +204,92 @@ fn rank(counts: Counts) -> (Character, u16) {
   (leader, rival_votes)
 }
 
-// For each remainder, how many readings of the positions so far lead to it: 0, 1, or 2 for more.
-type Readings = [u8; alphabet_size]
+// For each pair of remainders, how many readings of the positions so far lead to it: 0, 1, or 2 for
+// more.
+type Readings { counts: [[u8; alphabet_size]; alphabet_size] = [[0; alphabet_size]; alphabet_size] }
 
-// There may be 37^14 ways to choose among the characters that have enough votes. But readings that
-// reach the same remainder pass or fail together from then on, so they're counted together.
+fn Readings.at(self, remainders: Remainders) -> u8 { @counts[remainders.first][remainders.second] }
+
+// There may be 37^15 ways to choose among the characters that have enough votes. But readings that
+// reach the same remainders pass or fail together from then on, so they're counted together.
 fn Votes.has_two_labels(self) -> Bool {
   claim result == @has_conflict()
-  claim next_remainder.calls.size <= 14 * 37 * 37
+  claim next_remainders.calls.size <= 15 * 37 * 37 * 37
 
-  var readings: Readings = [0; alphabet_size]
-  readings[0] = 1
-  prove @leads_to([0; label_size], 0, 0)
+  var readings = Readings {}
+  readings.counts[0][0] = 1
+  prove @leads_to([0; label_size], 0, Remainders { first: 0, second: 0 })
   for position, counts in @counts {
     invariant every a: Characters {
       every b: Characters { @are_counted(a, b, readings, position) }
     }
 
     // No reading is made up.
-    invariant every r: Remainder { @are_real(readings[r], r, position) }
-    invariant next_remainder.calls.size <= position * 37 * 37
+    invariant every r: Remainders { @are_real(readings.at(r), r, position) }
+    invariant next_remainders.calls.size <= position * 37 * 37 * 37
 
-    longer = extended(readings, counts, @min_votes)
+    longer = extended(readings, position, counts, @min_votes)
     prove every a: Characters {
       every b: Characters { @are_counted(a, b, longer, position + 1) }
     } by {
       stay_counted(self, a, b, readings, longer, position)
     }
 
-    prove every r: Remainder { @are_real(longer[r], r, position + 1) } by {
+    prove every r: Remainders { @are_real(longer.at(r), r, position + 1) } by {
       stay_real(self, readings, longer, r, position)
     }
 
     readings = longer
   }
 
-  readings[passing_remainder] >= 2
+  readings.at(passing_remainders) >= 2
 }
 
 // Goes on by one position, which has these counts.
-fn extended(readings: Readings, counts: Counts, min_votes: MinVotes) -> Readings {
-  claim carries(readings, result, counts, min_votes, alphabet_size)
-  claim every r: Remainder {
-    is_earned(result[r], r, readings, counts, min_votes, alphabet_size)
+fn extended(readings: Readings, at: Position, counts: Counts, min_votes: MinVotes) -> Readings {
+  claim carries(readings, result, at, counts, min_votes, alphabet_size)
+  claim every r: Remainders {
+    is_earned(result.at(r), r, readings, at, counts, min_votes, alphabet_size)
   }
 
-  claim next_remainder.calls.size <= 37 * 37
+  claim next_remainders.calls.size <= 37 * 37 * 37
 
-  var longer: Readings = [0; alphabet_size]
+  var longer = Readings {}
   for character in 0..alphabet_size {
     // The characters so far have all been counted, and nothing else has.
-    invariant carries(readings, longer, counts, min_votes, character)
-    invariant every r: Remainder {
-      is_earned(longer[r], r, readings, counts, min_votes, character)
+    invariant carries(readings, longer, at, counts, min_votes, character)
+    invariant every r: Remainders {
+      is_earned(longer.at(r), r, readings, at, counts, min_votes, character)
     }
 
-    invariant next_remainder.calls.size <= character * 37
+    invariant next_remainders.calls.size <= character * 37 * 37
 
-    if counts[character] >= min_votes { add_readings(edit longer, readings, Character(character)) }
+    if counts[character] >= min_votes {
+      add_readings(edit longer, readings, at, Character(character))
+    }
   }
 
   longer
 }
 
-fn add_readings(edit longer: Readings, readings: Readings, character: Character) {
-  claim every r: Remainder { longer[r] >= min(2, (old longer)[r]) }
-  claim every r: Remainder {
-    longer[next_remainder(r, character)]
-      >= min(2, (old longer)[next_remainder(r, character)] + readings[r])
+fn add_readings(edit longer: Readings, readings: Readings, at: Position, character: Character) {
+  claim every r: Remainders { longer.at(r) >= min(2, (old longer).at(r)) }
+  claim every r: Remainders {
+    longer.at(next_remainders(r, at, character))
+      >= min(2, (old longer).at(next_remainders(r, at, character)) + readings.at(r))
   }
 
-  claim every r: Remainder {
-    longer[r] <= (old longer)[r] + readings[previous_remainder(r, character)]
+  claim every r: Remainders {
+    longer.at(r) <= (old longer).at(r) + readings.at(previous_remainders(r, at, character))
   }
 
-  claim next_remainder.calls.size <= 37
+  claim next_remainders.calls.size <= 37 * 37
 
-  for remainder in 0..alphabet_size {
-    next = next_remainder(remainder, character)
-    longer[next] = u8(min(2, Int(longer[next]) + readings[remainder]))
+  for first, row in readings.counts {
+    for second, count in row {
+      if count == 0 { continue }
+      next = next_remainders(Remainders { first, second }, at, character)
+      longer.counts[next.first][next.second] = u8(min(2, Int(longer.at(next)) + count))
+    }
   }
 }

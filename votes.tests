@@ -20,7 +20,7 @@ test "every position needs enough votes" {
   votes.see(first(), Int(min_votes) - 1)
   votes.see(first(), 1, to: short)
   votes.see(first(), 1, from: short + 1)
-  expect "{votes.outcome()}" == "incomplete {".".repeat(short)}?{".".repeat(13 - short)}"
+  expect "{votes.outcome()}" == "incomplete {".".repeat(short)}?{".".repeat(14 - short)}"
   votes.see(first(), 1, short, short + 1)
   expect votes.outcome() == :label(first())
 }
@@ -103,8 +103,8 @@ fn plain_outcome(votes: Votes) -> Text {
 
 fn plain_check(reading: List<Int>) -> Bool {
   var sum = 0
-  for power, character in reading.reversed() { sum += character << power }
-  sum % 37 == 1
+  for power, character in reading[..14].reversed() { sum += character << power }
+  sum % 37 == 1 and reading.sum() % 37 == 0
 }
 
 test "the outcome is the plain version's" {
@@ -114,7 +114,12 @@ test "the outcome is the plain version's" {
     votes.see(first(), rng.below(14), from: rng.below(8) / 7)
     for _ in 0..rng.below(8) {
       most = if rng.chance(0.25) { 60 } else { 3 }
-      votes.add_times(1 + rng.below(most), rng.below(14), Character(rng.below(37)))
+      votes.add_times(1 + rng.below(most), rng.below(15), Character(rng.below(37)))
+    }
+
+    // Chance seldom makes a second label, so this adds one that may lack its last character.
+    if rng.chance(0.1) {
+      votes.see(Label.parse("PKG-0042-ZQ7Y"), 2, to: 14 + rng.below(2))
     }
 
     expected = plain_outcome(votes)

@@ -4,7 +4,7 @@
 import random { Rng }
 import stitcher { Decoder, Label }
 
-const length = 206.0
+const length = 218.0
 const height = 40.0
 
 // A blank sticker that hides the label from `left` to `right`, below `top`.

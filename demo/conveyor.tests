@@ -31,7 +31,7 @@ test "no single sweep reads a battered label" {
 
 test "a noisy scanner loses some labels, but reports no wrong one" {
   count = count_read(200, (label, edit rng) => Sticker { ..battered(label, edit rng), jitter: 0.2 })
-  expect 100 < count < 200
+  expect 80 < count < 200
 }
 
 test "two battered labels on a parcel are a conflict" {

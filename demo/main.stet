@@ -18,7 +18,7 @@ fn main() {
     ("left half torn off", [Sticker { label, cover: Cover { left: 0.0, right: 95.0, top: 40.0 } }]),
     (
       "right half torn off",
-      [Sticker { label, cover: Cover { left: 110.0, right: 206.0, top: 40.0 } }],
+      [Sticker { label, cover: Cover { left: 110.0, right: 218.0, top: 40.0 } }],
     ),
     ("old label left on", [Sticker { label }, Sticker { label: other, tilt: 20.0 }]),
     ("no label", []),

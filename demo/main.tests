@@ -9,8 +9,8 @@ test "the demo prints what README.md shows" {
     tilted 25 degrees         PKG-0042-ZQ7X
     tilted, creased, smudged  1Z999AA101234
     tilted, corner covered    PKG-0042-ZQ7X
-    left half torn off        incomplete ???????.......
-    right half torn off       incomplete .......???????
+    left half torn off        incomplete ???????........
+    right half torn off       incomplete .......????????
     old label left on         conflict
     no label                  no barcode
 

@@ -3,7 +3,7 @@
 part of votes
 
 // Whether `readings` counts the first `size` characters of a, and those of b too if they're
-// different but have the same remainder. It says nothing unless both have enough votes.
+// different but have the same remainders. It says nothing unless both have enough votes.
 spec fn Votes.are_counted(
   self,
   a: Characters,
@@ -11,10 +11,10 @@ spec fn Votes.are_counted(
   readings: Readings,
   size: Int,
 ) -> Bool {
-  remainder = weighted_sum(a, size) % 37
-  are_two = remainder == weighted_sum(b, size) % 37
+  remainders = remainders_after(a, size)
+  are_two = remainders == remainders_after(b, size)
     and any p in 0..label_size { p < size and a[p] != b[p] }
-  not (@supports(a) and @supports(b)) or readings[remainder] >= if are_two { 2 } else { 1 }
+  not (@supports(a) and @supports(b)) or readings.at(remainders) >= if are_two { 2 } else { 1 }
 }
 
 // Whether `longer` counts each of `readings` followed by each of the first `done` characters of the
@@ -22,17 +22,20 @@ spec fn Votes.are_counted(
 spec fn carries(
   readings: Readings,
   longer: Readings,
+  at: Position,
   counts: Counts,
   min_votes: MinVotes,
   done: Int,
 ) -> Bool {
   every c: Character {
-    every r: Remainder {
+    every r: Remainders {
       if c < done and counts[c] >= min_votes {
-        longer[next_remainder(r, c)] >= min(2, readings[r]) and every d: Character {
-          every s: Remainder {
-            if d < c and counts[d] >= min_votes and next_remainder(s, d) == next_remainder(r, c) {
-              longer[next_remainder(r, c)] >= min(2, readings[r] + readings[s])
+        longer.at(next_remainders(r, at, c)) >= min(2, readings.at(r)) and every d: Character {
+          every s: Remainders {
+            if d < c
+                and counts[d] >= min_votes
+                and next_remainders(s, at, d) == next_remainders(r, at, c) {
+              longer.at(next_remainders(r, at, c)) >= min(2, readings.at(r) + readings.at(s))
             }
           }
         }
@@ -50,27 +53,32 @@ proof fn stay_counted(
   at: Position,
 ) {
   require votes.are_counted(a, b, readings, at), votes.are_counted(b, a, readings, at)
-  require carries(readings, longer, votes.counts[at], votes.min_votes, alphabet_size)
+  require carries(readings, longer, at, votes.counts[at], votes.min_votes, alphabet_size)
 
   claim votes.are_counted(a, b, longer, at + 1)
 
-  r = weighted_sum(a, at) % 37
-  s = weighted_sum(b, at) % 37
-  prove weighted_sum(a, at + 1) % 37 == next_remainder(r, a[at])
-  prove weighted_sum(b, at + 1) % 37 == next_remainder(s, b[at])
-  prove if a[at] == b[at] and next_remainder(r, a[at]) == next_remainder(s, b[at]) { r == s }
+  r = remainders_after(a, at)
+  s = remainders_after(b, at)
+  prove remainders_after(a, at + 1) == next_remainders(r, at, a[at])
+  prove remainders_after(b, at + 1) == next_remainders(s, at, b[at])
+  prove if a[at] == b[at] and next_remainders(r, at, a[at]) == next_remainders(s, at, b[at]) {
+    r == s
+  }
 }
 
-// The remainder that `character` turns into this one. Multiplying by 19 halves it, modulo 37.
-spec fn previous_remainder(remainder: Remainder, character: Character) -> Remainder {
-  claim next_remainder(result, character) == remainder
+// The remainders that `character` turns into these. Multiplying by 19 halves one, modulo 37.
+spec fn previous_remainders(next: Remainders, at: Position, character: Character) -> Remainders {
+  claim next_remainders(result, at, character) == next
 
-  (19 * (remainder - character)).floor_mod(37)
+  Remainders {
+    first: if at < 14 { (19 * (next.first - character)).floor_mod(37) } else { next.first },
+    second: (next.second - character).floor_mod(37),
+  }
 }
 
-// Whether the first `size` characters of a reading have enough votes, and lead to this remainder.
-spec fn Votes.leads_to(self, reading: Characters, size: Int, remainder: Remainder) -> Bool {
-  weighted_sum(reading, size) % 37 == remainder
+// Whether the first `size` characters of a reading have enough votes, and lead to these remainders.
+spec fn Votes.leads_to(self, reading: Characters, size: Int, remainders: Remainders) -> Bool {
+  remainders_after(reading, size) == remainders
     and every p in 0..label_size { p >= size or @counts[p][reading[p]] >= @min_votes }
 }
 
@@ -78,35 +86,38 @@ spec fn differ_before(a: Characters, b: Characters, size: Int) -> Bool {
   any p in 0..label_size { p < size and a[p] != b[p] }
 }
 
-// Whether at least `count` readings of `size` characters really lead to this remainder.
-spec fn Votes.are_real(self, count: u8, remainder: Remainder, size: Int) -> Bool {
-  (count < 1 or any a: Characters { @leads_to(a, size, remainder) })
+// Whether at least `count` readings of `size` characters really lead to these remainders.
+spec fn Votes.are_real(self, count: u8, remainders: Remainders, size: Int) -> Bool {
+  (count < 1 or any a: Characters { @leads_to(a, size, remainders) })
     and (count < 2 or any a: Characters {
       any b: Characters {
         differ_before(a, b, size)
-          and @leads_to(a, size, remainder)
-          and @leads_to(b, size, remainder)
+          and @leads_to(a, size, remainders)
+          and @leads_to(b, size, remainders)
       }
     })
 }
 
-// Whether `count` is no more than the ways to reach this remainder from `readings`, by one of the
+// Whether `count` is no more than the ways to reach these remainders from `readings`, by one of the
 // first `done` characters of the alphabet.
 spec fn is_earned(
   count: u8,
-  remainder: Remainder,
+  remainders: Remainders,
   readings: Readings,
+  at: Position,
   counts: Counts,
   min_votes: MinVotes,
   done: Int,
 ) -> Bool {
   count == 0 or any c: Character {
-    ways = readings[previous_remainder(remainder, c)]
+    ways = readings.at(previous_remainders(remainders, at, c))
     c < done
       and counts[c] >= min_votes
       and ways >= 1
       and (count < 2 or ways >= 2 or any d: Character {
-        d < c and counts[d] >= min_votes and readings[previous_remainder(remainder, d)] >= 1
+        d < c
+          and counts[d] >= min_votes
+          and readings.at(previous_remainders(remainders, at, d)) >= 1
       })
   }
 }
@@ -121,16 +132,22 @@ spec fn with_character(reading: Characters, at: Position, character: Character) 
   changed
 }
 
-proof fn stay_real(votes: Votes, readings: Readings, longer: Readings, r: Remainder, at: Position) {
-  require every s: Remainder { votes.are_real(readings[s], s, at) }
-  require is_earned(longer[r], r, readings, votes.counts[at], votes.min_votes, alphabet_size)
+proof fn stay_real(
+  votes: Votes,
+  readings: Readings,
+  longer: Readings,
+  r: Remainders,
+  at: Position,
+) {
+  require every s: Remainders { votes.are_real(readings.at(s), s, at) }
+  require is_earned(longer.at(r), r, readings, at, votes.counts[at], votes.min_votes, alphabet_size)
 
-  claim votes.are_real(longer[r], r, at + 1)
+  claim votes.are_real(longer.at(r), r, at + 1)
 
   prove every c: Character {
     every a: Characters {
       if votes.counts[at][c] >= votes.min_votes
-          and votes.leads_to(a, at, previous_remainder(r, c)) {
+          and votes.leads_to(a, at, previous_remainders(r, at, c)) {
         votes.leads_to(with_character(a, at, c), at + 1, r)
       }
     }

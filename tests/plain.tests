@@ -8,7 +8,7 @@ import ../symbols
 // What a scanner reports during one parcel.
 pub type Event = run(Shade, u32) | end_sweep
 
-pub type Counts = [[u16; 37]; 14]
+pub type Counts = [[u16; 37]; 15]
 
 // Codes 0 to 36 are the characters, and 37, 38 and 39 are the start, middle and end guards.
 pub const patterns: List<[u32; 6]> = symbols.all_symbols().map(symbol => symbol.pattern())
@@ -56,11 +56,11 @@ fn rows(runs: [u32], first_bar: Int) -> List<List<Seen>> {
 fn first_position(before: Int?, count: Int, after: Int?) -> Int? {
   match (before, after) {
     (some(37), some(38)) if count == 7 => 0
-    (some(38), some(39)) if count == 7 => 7
+    (some(38), some(39)) if count == 8 => 7
     (some(37), none) if count <= 7 => 0
-    (some(38), none) if count <= 7 => 7
+    (some(38), none) if count <= 8 => 7
     (none, some(38)) if count <= 7 => 7 - count
-    (none, some(39)) if count <= 7 => 14 - count
+    (none, some(39)) if count <= 8 => 15 - count
     else => none
   }
 }
@@ -103,7 +103,7 @@ fn stretches(events: [Event]) -> List<List<(Shade, u32)>> {
 }
 
 pub fn counts(events: [Event]) -> Counts {
-  var table = [[u16(0); 37]; 14]
+  var table = [[u16(0); 37]; 15]
   for stretch in stretches(events) {
     for runs in [stretch, stretch.reversed()] {
       for first, (shade, _) in runs.first_items(6) {
