@@ -1,6 +1,8 @@
 // What a label says: 13 characters of text, an ISO 7064 MOD 37-2 check character, and a second
 // check character that makes all 15 add up to a multiple of 37.
 
+part proofs/labels
+
 const alphabet = "0123456789ABCDEFGHIJKLMNOPQRSTUVWXYZ-"
 
 pub const alphabet_size = 37
@@ -141,4 +143,14 @@ pub proof fn labels_are_far_apart(a: Characters, b: Characters) {
   require passes_checks(a), passes_checks(b)
 
   claim a == b or range_list(0, label_size).count(p => a[p] != b[p]) >= 3
+
+  differing = range_list(0, label_size).filter(p => a[p] != b[p])
+  if 1 <= differing.size <= 2 {
+    (p, q) = (differing[0], differing[differing.size - 1])
+    if p < q {
+      two_changes_are_caught(a, b, p, q)
+    } else {
+      two_changes_are_caught(a, b, min(p, 13), 14)
+    }
+  }
 }

@@ -120,7 +120,7 @@ pub fn Decoder.end_parcel(edit self) -> Outcome {
 
   // One or two misread characters never give a wrong label, however often they're read.
   claim every printed: Characters {
-    if labels.passes_checks(printed) and (old self).misreads(printed) <= 2 {
+    if labels.passes_checks(printed) and (old self).misread_at_most_two(printed) {
       result is not :conflict and if result is :label(label) { label.characters == printed }
     }
   }
@@ -145,6 +145,16 @@ pub fn Decoder.end_parcel(edit self) -> Outcome {
     reading.what_is_read_was_shown(runs, p, c)
   }
 
+  prove every printed: Characters {
+    every read: Characters {
+      if labels.passes_checks(printed) and @misread_at_most_two(printed) and @has_read(read) {
+        read == printed
+      }
+    }
+  } by {
+    labels.labels_are_far_apart(printed, read)
+  }
+
   @ring.flush(edit @tally)
   outcome = @tally.outcome()
   self = Decoder.new(@tally.min_votes)
@@ -165,13 +175,20 @@ spec fn Decoder.has_read_rival(self, characters: Characters) -> Bool {
   }
 }
 
-// At how many positions another character than the printed one was read often enough to count.
-spec fn Decoder.misreads(self, printed: Characters) -> Int {
-  range_list(0, labels.label_size).count(p => {
-    any c: Character {
-      c != printed[p] and times_read(@ring.runs, p, c) >= @tally.min_votes
+// Whether all but two positions have no character but the printed one that was read often enough.
+spec fn Decoder.misread_at_most_two(self, printed: Characters) -> Bool {
+  any first: Position {
+    any second: Position {
+      every p: Position {
+        every c: Character {
+          p == first
+            or p == second
+            or c == printed[p]
+            or times_read(@ring.runs, p, c) < @tally.min_votes
+        }
+      }
     }
-  })
+  }
 }
 
 // The widths in modules of a label's bars and spaces, from its first bar to its last.

@@ -286,7 +286,14 @@ fn add_readings(edit longer: Readings, readings: Readings, at: Position, charact
   claim next_remainders.calls.size <= 37 * 37
 
   for first, row in readings.counts {
+    // Each pair of remainders leads to a different one, so a count is added to at most once.
+    invariant has_added(old longer, longer, readings, at, character, first, 0)
+    invariant next_remainders.calls.size <= first * 37
+
     for second, count in row {
+      invariant has_added(old longer, longer, readings, at, character, first, second)
+      invariant next_remainders.calls.size <= first * 37 + second
+
       if count == 0 { continue }
       next = next_remainders(Remainders { first, second }, at, character)
       longer.counts[next.first][next.second] = u8(min(2, Int(longer.at(next)) + count))

@@ -2,9 +2,9 @@
 
 part of reading
 
-// A bar's rows only go 53 runs past it, so nothing later changes their votes.
+// A bar's rows only go 59 runs past it, so nothing later changes their votes.
 pub proof fn later_runs_are_ignored(a: [u32], b: [u32], end: Int, p: Position, c: Character) {
-  require every at in 0..end + 53 { run_at(a, at) == run_at(b, at) }
+  require every at in 0..end + 59 { run_at(a, at) == run_at(b, at) }
 
   claim votes_before(a, end, p, c) == votes_before(b, end, p, c)
 
@@ -18,7 +18,7 @@ pub proof fn later_runs_are_ignored(a: [u32], b: [u32], end: Int, p: Position, c
 }
 
 proof fn same_row(a: [u32], b: [u32], bar: Int, sweep: Direction, side: Direction) {
-  require every at in 0..bar + 54 { run_at(a, at) == run_at(b, at) }
+  require every at in 0..bar + 60 { run_at(a, at) == run_at(b, at) }
 
   claim row_at(a, bar, sweep, side) == row_at(b, bar, sweep, side)
 }
@@ -133,8 +133,8 @@ proof fn no_votes_between(
 proof fn none_at_first(runs: [u32], sweep: Direction, side: Direction, p: Position, c: Character) {
   claim votes_up_to(runs, 0, sweep, side, p, c) == 0
 
-  // A guard is at most 48 runs before the character that it anchors.
-  no_votes_between(runs, -48, guard_bar(0, sweep, side, p), sweep, side, p, c)
+  // A guard is at most 54 runs before the character that it anchors.
+  no_votes_between(runs, -54, guard_bar(0, sweep, side, p), sweep, side, p, c)
 }
 
 proof fn none_are_left(runs: [u32], sweep: Direction, side: Direction, p: Position, c: Character) {
@@ -226,12 +226,12 @@ proof fn first_guard_wins(
     ahead = row_at(runs, guard_bar(bar, sweep, 1, p), sweep, 1)
     back = row_at(runs, guard_bar(bar, sweep, -1, q), sweep, -1)
     gap = distance_to(p, 1) + distance_to(q, -1)
-    count = reach(back, 8)
-    prove distance_to(q, -1) <= count <= 7
-    prove distance_to(p, 1) <= reach(ahead, 8)
+    count = reach(back, 9)
+    prove distance_to(q, -1) <= count <= 8
+    prove distance_to(p, 1) <= reach(ahead, 9)
 
     prove count < gap by {
-      prove gap > 8 or next_in(back, gap) is not some(:character(_))
+      prove gap > 9 or next_in(back, gap) is not some(:character(_))
     }
 
     prove back[count] == ahead[gap - count] and back[count + 1] == ahead[gap - count - 1]
@@ -413,24 +413,24 @@ proof fn scaled_row(
   p: Position,
   c: Character,
 ) {
-  require scale >= 1, a.size == 9, b.size == 9, every k in 0..9 { is_scaled(a[k], b[k], scale) }
+  require scale >= 1, a.size == 10, b.size == 10, every k in 0..10 { is_scaled(a[k], b[k], scale) }
 
   claim votes_for(a, side, p, c) == votes_for(b, side, p, c)
 
-  prove every k in 0..9 { symbol_in(a[k]) == symbol_in(b[k]) } by {
+  prove every k in 0..10 { symbol_in(a[k]) == symbol_in(b[k]) } by {
     if symbol_in(a[k]) is some(symbol) { symbols.scale_is_ignored(symbol, a[k], b[k], scale) }
     if symbol_in(b[k]) is some(symbol) { symbols.scale_is_ignored(symbol, a[k], b[k], scale) }
   }
 
-  prove every k in 0..10 { next_in(a, k) == next_in(b, k) } by {
-    if 0 < k < 9 {
+  prove every k in 0..11 { next_in(a, k) == next_in(b, k) } by {
+    if 0 < k < 10 {
       prove size_of(b[k]) == scale * size_of(a[k])
         and size_of(b[k - 1]) == scale * size_of(a[k - 1])
     }
   }
 
-  count = reach(a, 8)
-  prove reach(b, 8) == count
+  count = reach(a, 9)
+  prove reach(b, 9) == count
   if next_in(a, count) is some(tip) { symbols.scale_is_ignored(tip, a[count], b[count], scale) }
   symbols.scale_is_ignored(Symbol.guard(guard_of(p, side)), a[0], b[0], scale)
 }

@@ -76,6 +76,29 @@ spec fn previous_remainders(next: Remainders, at: Position, character: Character
   }
 }
 
+// Whether `longer` is `before` and those of `readings` that come before `first` and `second`, each
+// followed by this character.
+spec fn has_added(
+  before: Readings,
+  longer: Readings,
+  readings: Readings,
+  at: Position,
+  character: Character,
+  first: Int,
+  second: Int,
+) -> Bool {
+  every r: Remainders {
+    from = previous_remainders(r, at, character)
+    is_done = from.first < first or (from.first == first and from.second < second)
+    longer.at(r)
+      == if is_done and readings.at(from) > 0 {
+        min(2, before.at(r) + readings.at(from))
+      } else {
+        before.at(r)
+      }
+  }
+}
+
 // Whether the first `size` characters of a reading have enough votes, and lead to these remainders.
 spec fn Votes.leads_to(self, reading: Characters, size: Int, remainders: Remainders) -> Bool {
   remainders_after(reading, size) == remainders
