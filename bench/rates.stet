@@ -1,0 +1,57 @@
+// Measures the rates that README.md quotes, on simulated parcels. It takes a few minutes.
+
+import random { Rng }
+import stitcher { Decoder, Label, MinVotes, Outcome, draw }
+import ../demo/conveyor { Sticker, random_label, sweep }
+
+// Counts the outcomes of some parcels. `scan` shows one to the decoder, and is given its label.
+fn measure(name: Str, parcels: Int, min_votes: MinVotes, scan: fn(edit Decoder, Label, edit Rng)) {
+  var rng = random.new(1), decoder = Decoder.new(min_votes), kinds = Map<Text, Int>()
+  for _ in 0..parcels {
+    label = random_label(edit rng)
+    scan(edit decoder, label, edit rng)
+    kinds.increment(kind(decoder.end_parcel(), label))
+  }
+
+  counts = kinds.map((kind, count) => "{count} {kind}").join(", ")
+  Console.print("{name}, min_votes {min_votes}: of {parcels}, {counts}")
+}
+
+fn kind(outcome: Outcome, printed: Label) -> Text {
+  match outcome {
+    :label(label) => if label == printed { "read" } else { "MISREAD" }
+    :incomplete(_) => "incomplete"
+    else => "{outcome}"
+  }
+}
+
+fn main() {
+  measure("a fold of up to 36 modules", 10_000_000, 2, (edit decoder, label, edit rng) => {
+    hidden = 1 + rng.below(36)
+    from = rng.below(218 - hidden)
+    sweep(edit decoder, conveyor.folded(label, from, from + hidden), 2)
+  })
+
+  measure("halves of two labels", 1_000_000, 2, (edit decoder, label, edit rng) => {
+    sweep(edit decoder, draw(label)[..54], 2)
+    sweep(edit decoder, draw(random_label(edit rng))[48..], 2)
+  })
+
+  for times in [2, 8] {
+    measure("{times} sweeps, and 2 of half another", 20_000, 2, (edit decoder, label, edit rng) => {
+      other = draw(random_label(edit rng))
+      sweep(edit decoder, draw(label), times)
+      sweep(edit decoder, if rng.chance(0.5) { other[..54] } else { other[48..] }, 2)
+    })
+  }
+
+  for (sweeps, parcels) in [(1000, 4000), (5000, 1000), (20_000, 300)] {
+    for min_votes in [MinVotes(2), 5, 20] {
+      measure("{sweeps} sweeps", parcels, min_votes, (edit decoder, label, edit rng) => {
+        // At this tilt, a label is under the beam while it moves about 100 modules.
+        sticker = Sticker { label, tilt: 15.0, pitch: 100.0 / F64(sweeps) }
+        conveyor.scan(edit decoder, sticker.sweeps(edit rng))
+      })
+    }
+  }
+}
