@@ -41,14 +41,29 @@ If several reasons apply to a parcel, its outcome is the first of them.
 |-|-|
 | `:label(label)` | `"{label}"` is its 13 characters. |
 | `:no_barcode` | No character was read beside a guard. |
-| `:incomplete(missing)` | The positions that are true in `missing` lack enough agreeing votes. |
-| `:conflict` | Two different labels each have enough votes everywhere, and pass the check. |
+| `:incomplete(missing)` | Of the 15 positions, those that are true in `missing` lack enough agreeing votes. |
+| `:conflict` | Two different labels each have enough votes everywhere, and pass both checks. |
 | `:disputed` | At some position, two characters have enough votes and neither leads by 4 to 1. |
-| `:bad_check` | Every position is settled, but the check character is wrong. |
+| `:bad_check` | Every position is settled, but either check fails. |
 
-**A reported label can be wrong.** The check catches any one wrong character, but misses two or more about 1 time in 37. A fold can cause that, and so can pieces of two torn labels, and more votes don't help. NOTES.md has the rates.
+## Limits
+The rates are from simulations, which bench/rates.stet repeats. tests/limits.tests has examples.
 
-Other print beside a label casts a stray vote now and then. If a parcel gets many hundreds of sweeps, raise `min_votes`, or strays may add up to a conflict. In simulations, 5 was enough for 5,000 sweeps, and 20 for 20,000.
+**A reported label can be wrong.** The checks catch any one or two wrong characters, but three or more pass about 1 time in 1,369, and more votes don't help. Of a million pairs of halves from different labels, 718 were joined into a label that's on neither. Of ten million labels with a random fold, 8 were misread.
+
+**On a slow or stopped belt, raise `min_votes`, or hold back sweeps while the belt stands still.** Other print beside a label casts a stray vote now and then, and strays can add up to a second complete label, which is a conflict however seldom it was seen. This is how often one good label was a conflict:
+
+| Sweeps | `min_votes` 2 | 5 | 20 |
+|-|-|-|-|
+| 1,000 | 0 of 4,000 | 0 of 4,000 | 0 of 4,000 |
+| 5,000 | 516 of 1,000 | 1 of 1,000 | 0 of 1,000 |
+| 20,000 | 300 of 300 | 76 of 300 | 0 of 300 |
+
+**Part of a second label is seldom a conflict.** One whole label and half of another are a conflict about 1 time in 10. Otherwise the whole one is reported if it leads by 4 to 1, and the parcel is `:disputed` if it doesn't.
+
+**A count stops at 65,535.** Once the leader's has stopped, a rival with 16,384 votes disputes it, whatever the real lead.
+
+**A label with no second check isn't read.** If its right half is only seen in pieces, they land out of place, and count as wrong characters.
 
 ## The demo
 `stet build demo/main.stet -o tmp/demo && tmp/demo` sends parcels past a simulated scanner.
@@ -57,17 +72,19 @@ Other print beside a label casts a stray vote now and then. If a parcel gets man
     tilted 25 degrees         PKG-0042-ZQ7X
     tilted, creased, smudged  1Z999AA101234
     tilted, corner covered    PKG-0042-ZQ7X
-    left half torn off        incomplete ???????.......
-    right half torn off       incomplete .......???????
+    left half torn off        incomplete ???????........
+    right half torn off       incomplete .......????????
     old label left on         conflict
     no label                  no barcode
 
-`stet build bench/main.stet -o tmp/bench && tmp/bench` times 300 million runs. On one Xeon core they take about 6 ns each.
+`stet build bench/main.stet -o tmp/bench && tmp/bench` times 300 million runs. They take 3 to 6 ns each on one core. `end_parcel` takes about 1 µs, or 35 µs with two labels, and under 1 ms with votes for everything.
 
 ## The barcode
-    start | 7 characters | middle | 6 characters, check | end | closing bar
+    start | 7 characters | middle | 6 characters, check, second check | end | closing bar
 
-Characters are 0-9, A-Z and `-`, and the check is ISO 7064 MOD 37-2, with `-` for its `*`. Each character or guard is three bars and three spaces in 12 modules (symbols.stet has the patterns). It's recognized by the widths of bar-and-space pairs as shares of its own width, so neither scale nor spreading ink matters. Only guards have a bar wider than 3 modules, and none reads the same backward, so a guard tells both the position and the direction of the characters beside it. No blank margin is needed.
+Characters are 0-9, A-Z and `-`, which are worth 0 to 36 in that order. The first check is the text's ISO 7064 MOD 37-2, with `-` for its `*`. The second makes the values of all 15 characters add up to a multiple of 37.
+
+Each character or guard is three bars and three spaces in 12 modules (symbols.stet has the patterns). It's recognized by the widths of bar-and-space pairs as shares of its own width, so neither scale nor spreading ink matters. Only guards have a bar wider than 3 modules, and none reads the same backward, so a guard tells both the position and the direction of the characters beside it. No blank margin is needed.
 
 ## What's proved
 These hold for any calls to a decoder, with any runs. reading.stet defines when a character is *read*, by the rules for rows in NOTES.md.
@@ -83,19 +100,23 @@ These hold for any calls to a decoder, with any runs. reading.stet defines when 
 **From votes to an outcome**
 
 These are about the table's counts. They don't say that a label, or the two in a conflict, is printed on the parcel.
-- A label is reported only if each of its characters has enough votes and leads by 4 to 1 any rival that has enough, and its check character passes. If that's all so and there's no conflict, it is reported.
-- The outcome is a conflict exactly when two different labels that pass the check each have enough votes everywhere. If one label does, no other is reported, and it's reported itself if no other character has enough.
+- A label is reported only if each of its characters has enough votes and leads by 4 to 1 any rival that has enough, and both checks pass. If that's all so and there's no conflict, it is reported.
+- The outcome is a conflict exactly when two different labels that pass both checks each have enough votes everywhere. If one label does, no other is reported, and it's reported itself if no other character has enough.
 - The other reasons are given just as the table of outcomes says, and `:incomplete` names exactly the positions that lack votes.
+
+**Misreads**
+- Two different labels differ in at least three of their 15 characters.
+- If wrong characters are read `min_votes` times at no more than two positions, the outcome is never another label, or a conflict.
 
 **Work and safety**
 - No stream makes the decoder panic, and every call to it ends. The compiler also checks that no such call allocates.
-- `push` and `end_sweep` look up at most 34 symbols and cast at most 28 votes, and `push_all` at most that for each run. `end_parcel` does at most 27 times that, and at most 19,180 steps of the check.
+- `push` and `end_sweep` look up at most 36 symbols and cast at most 30 votes, and `push_all` at most that for each run. `end_parcel` does at most 30 times that, and at most 759,810 steps of the checks.
 - `Label.parse` accepts exactly the texts of 13 characters from the alphabet, keeps those characters, and never panics.
 
 ## What's only tested
 - **That a printed label is read.** The proofs take the patterns and the alphabet as given, and say nothing of `draw` or of a label's text. Tests pin every pattern, and read drawn labels: every stretch of one in both directions, at random scales, and on simulated parcels.
 - **How well it stands up to noise:** the patterns' tolerance of misplaced edges, that no guard is seen across two symbols, and how rarely other print casts a vote, including barcodes in the style of Code 128. Print that happens to match is a vote like any other.
-- **Time.** The claims count lookups, votes and steps of the check, and wouldn't notice a loop that did none of those. So test/long_parcel.stet checks that a run takes at most 20 times as long in a parcel of 7 million as in a short one.
+- **Time.** The claims count lookups, votes and steps of the checks, and wouldn't notice a loop that did none of those. So test/long_parcel.stet checks that a run takes at most 20 times as long in a parcel of over 7 million as in a short one.
 - Which reason `Label.parse` gives for a bad text, and how an outcome is printed.
 
 The decoder's calls are also compared with a plain reader that shares only the patterns with them, in case the claims share a mistake with the code. The package has never been tried on a real scanner.

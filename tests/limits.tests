@@ -1,9 +1,15 @@
-// An example for each open question in NOTES.md where the outcome isn't what's on the parcel. These
-// record what happens today, and not what should. If one improves, rewrite its question.
+// Examples of the limits in README.md, where the outcome isn't what's on the parcel. These record
+// what happens today, and not what should. If one improves, rewrite its limit.
 
 import random
 import stitcher { Decoder, Label, MinVotes, draw }
-import ../demo/conveyor { Sticker, sweep }
+import ../demo/conveyor { Sticker, folded, sweep }
+
+test "a fold that changes three characters can turn one label into another" {
+  var decoder = Decoder.new(50)
+  sweep(edit decoder, folded(Label.parse("58BV3PD9U2QHR"), 57, 75), 50)
+  expect "{decoder.end_parcel()}" == "58BBQMD9U2QHR"
+}
 
 test "five thousand sweeps can make one label a conflict, unless more votes are asked for" {
   var rng = random.new(7)
