@@ -147,6 +147,8 @@ pub proof fn labels_are_far_apart(a: Characters, b: Characters) {
   differing = range_list(0, label_size).filter(p => a[p] != b[p])
   if 1 <= differing.size <= 2 {
     (p, q) = (differing[0], differing[differing.size - 1])
+
+    // The lemma takes two positions, so a single change is paired with another.
     if p < q {
       two_changes_are_caught(a, b, p, q)
     } else {

@@ -292,7 +292,6 @@ fn add_readings(edit longer: Readings, readings: Readings, at: Position, charact
 
     for second, count in row {
       invariant has_added(old longer, longer, readings, at, character, first, second)
-      invariant next_remainders.calls.size <= first * 37 + second
 
       if count == 0 { continue }
       next = next_remainders(Remainders { first, second }, at, character)

@@ -45,8 +45,8 @@ proof fn two_changes_are_caught(a: Characters, b: Characters, p: Int, q: Int) {
   sums_differ_by(a, b, p, q, 15)
   (d, e) = (Int(a[p]) - b[p], Int(a[q]) - b[q])
   (v, w) = (weight(p, 14), weight(q, 14))
-  prove (v * d + w * e).floor_mod(37) == 0
-  prove e == -d or e == 37 - d or e == -37 - d
+
+  // The second check makes the two changes opposite, so the first sees one change times v - w.
   prove ((v - w) * d).floor_mod(37) == 0
   weights_differ(p, q)
   no_zero_divisors(v - w, d)

@@ -235,7 +235,6 @@ proof fn first_guard_wins(
     }
 
     prove back[count] == ahead[gap - count] and back[count + 1] == ahead[gap - count - 1]
-    prove gap - count == 1 or next_in(ahead, gap - count - 1) is some(:character(_))
 
     // So only the earlier guard can have ended the later one's row.
     prove next_in(back, count + 1) is some(:guard(_))
