@@ -4,7 +4,7 @@
 None.
 
 ## Rules that always hold
-Where SPEC.md says that the check character passes, both checks have to. The table doesn't know which label a vote came from, so a "complete label" is any choice of 15 characters that have enough votes and pass both checks.
+Where SPEC.md says that the check character passes, both checks have to. The table doesn't know which label a vote came from, so a "complete label" is any choice of 15 characters that have enough votes and pass both checks. A position is "settled" if a character has enough votes and leads by 4 to 1 every rival that has enough. A label "fits" if its own character has enough votes at every position where any character has.
 1. Nothing that was seen before a gap has any effect on the parcel after it.
 2. A label is reported only if all 15 positions have enough agreeing votes and both checks pass.
 3. A parcel with two different complete labels is reported as a conflict, however much more often one was seen, and no other parcel is.
@@ -12,6 +12,11 @@ Where SPEC.md says that the check character passes, both checks have to. The tab
 5. A sweep gives the same votes in either direction and at any scale, and votes once for each character that it crosses. Every vote is for a character that the runs showed at that position, with no break between it and its guard.
 6. No stream can crash the decoder, make it allocate, or make one run take more than a fixed amount of work. The end of a parcel has a fixed bound too.
 7. Two different labels differ in at least three of their 15 characters, so one or two misread characters never give a wrong label.
+8. A matched label is on the list, has every settled character, and is the only listed label that fits.
+9. With at most two positions unsettled and no wrong character settled, a parcel is never matched with another label than its own, even if its own isn't listed.
+10. A report depends only on its own parcel, and taking or matching it has no effect on the next.
+11. A match isn't a read. A report's outcome is the one that `end_parcel` would have given, and no list changes it.
+12. A report owns no heap. Matching can't crash or allocate, and does a fixed amount of work for each listed label.
 
 ## Other rules
 - A repeated shade or a width of 0 is taken as a glitch. No fragment is read across it.
@@ -22,3 +27,4 @@ Where SPEC.md says that the check character passes, both checks have to. The tab
 - Two copies of the same label aren't a conflict, and their votes add up.
 - The checks only accept or reject the leading characters. They never repair one, fill in a missing one, or choose among rivals.
 - A partly seen second label is a conflict if its characters help to make a second complete label. Otherwise they're rivals like any others, and the 4 to 1 rule decides.
+- Both checks count as positions, for the weakest count and for the limit on unsettled positions.
