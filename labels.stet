@@ -34,6 +34,9 @@ pub Label is Shown {
   }
 }
 
+// How a character is printed.
+internal fn letter(character: Character) -> Ascii { alphabet[character] }
+
 pub type InvalidText = wrong_size(Int) | bad_character_at(Int)
 
 pub InvalidText is Shown {

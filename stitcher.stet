@@ -6,6 +6,7 @@ pub module
 import ./fragments { Ring, ready_for }
 import ./labels { Character, Characters }
 import ./reading { times_read, times_shown }
+import ./reports
 import ./symbols
 import ./votes { Position, Votes }
 
@@ -14,6 +15,7 @@ pub type InvalidText = labels.InvalidText
 pub type Shade = fragments.Shade
 pub type MinVotes = votes.MinVotes
 pub type Outcome = votes.Outcome
+pub type Report = reports.Report
 
 // Reads one scanner's stream, a parcel at a time. It's about 2 KB, and owns no other memory.
 pub type Decoder { ring: Ring, tally: Votes }
@@ -159,6 +161,14 @@ pub fn Decoder.end_parcel(edit self) -> Outcome {
   outcome = @tally.outcome()
   self = Decoder.new(@tally.min_votes)
   outcome
+}
+
+// Signals the gap as `end_parcel` does, and returns what was seen along with the outcome.
+pub fn Decoder.end_parcel_with_report(edit self) -> Report {
+  @ring.flush(edit @tally)
+  report = reports.report_on(@tally)
+  self = Decoder.new(@tally.min_votes)
+  report
 }
 
 // Whether these characters pass both checks, and each was read often enough since the last gap.

@@ -189,6 +189,14 @@ pub fn Votes.outcome(self) -> Outcome {
   :label(label)
 }
 
+// Returns the character that a position is settled on, if there is one.
+pub fn Votes.winner_at(self, position: Position) -> Character? {
+  (leader, rival_votes) = rank(@counts[position])
+  count = @counts[position][leader]
+  is_disputed = rival_votes >= @min_votes and count < clear_lead * Int(rival_votes)
+  if count >= @min_votes and not is_disputed { leader } else { none }
+}
+
 // Returns the character with the most votes, and the most votes that any other has.
 fn rank(counts: Counts) -> (Character, u16) {
   claim every c: Character { c == result.0 or counts[c] <= result.1 }

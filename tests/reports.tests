@@ -1,0 +1,94 @@
+// Reports, as a caller sees them. Runs are as drawn, and `min_votes` is 2 unless it's given.
+
+import stitcher { Decoder, Label, MinVotes, Report, draw }
+import ../demo/conveyor { sweep }
+
+fn a() -> Label { Label.parse("PKG-0042-ZQ7X") }
+fn b() -> Label { Label.parse("1Z999AN101234") }
+fn c() -> Label { Label.parse("PKG-0042-ZR4Z") }  // Its checks are 6D, like A's.
+
+// Some runs, and how many times they're swept.
+type Part = (List<u32>, Int)
+
+fn scratched(label: Label, passes: Int) -> List<Part> {
+  [(copy draw(label)[..24], passes), (copy draw(label)[30..], passes)]
+}
+
+fn Decoder.see(edit self, parts: [Part]) {
+  for (runs, times) in parts { sweep(edit self, runs, times) }
+}
+
+fn report_on(parts: List<Part>, min_votes: MinVotes = 2) -> Report {
+  var decoder = Decoder.new(min_votes)
+  decoder.see(parts)
+  decoder.end_parcel_with_report()
+}
+
+fn summary(report: Report) -> Text {
+  "{report.outcome}, {report.reading()}, {report.weakest_count}"
+}
+
+test "a label that's read" {
+  report = report_on([(draw(a()), 3), (copy draw(a())[..54], 2)])
+  expect summary(report) == "PKG-0042-ZQ7X, PKG-0042-ZQ7X6D, 3"
+}
+
+test "a scratched label" {
+  var decoder = Decoder.new()
+  decoder.see(scratched(a(), 2))
+  report = decoder.end_parcel_with_report()
+
+  // The report is the same before and after the decoder goes on to read B.
+  for _ in 0..2 {
+    expect summary(report) == "incomplete ...?..........., PKG?0042-ZQ7X6D, 2"
+    decoder.see([(draw(b()), 2)])
+    expect decoder.end_parcel() == :label(b())
+  }
+}
+
+test "a label that lacks three characters" {
+  report = report_on([(copy draw(a())[..72], 2), (copy draw(a())[90..], 2)])
+  expect summary(report) == "incomplete ..........???.., PKG-0042-Z???6D, 2"
+}
+
+test "a label that's disputed by part of another" {
+  report = report_on([(draw(a()), 2), (copy draw(b())[..24], 2)])
+  expect summary(report) == "disputed, ***-0042-ZQ7X6D, 2"
+}
+
+test "a scratched label that outvotes another" {
+  report = report_on(scratched(a(), 8) + scratched(c(), 2))
+  expect summary(report) == "incomplete ...?..........., PKG?0042-ZQ7X6D, 8"
+}
+
+test "a conflict" {
+  report = report_on([(draw(a()), 1000), (draw(b()), 2)])
+  expect summary(report) == "conflict, PKG-0042-ZQ7X6D, 1000"
+}
+
+test "a label with a bad check" {
+  zero = copy draw(Label.parse("0000000000000"))[6..12]
+  report = report_on([(draw(a())[..96] + zero + draw(a())[102..], 2)])
+  expect report.outcome == :bad_check
+  expect report.reading() == "PKG-0042-ZQ7X60"
+  expect report.weakest_count == 2
+}
+
+test "a parcel with no runs" {
+  expect summary(report_on([])) == "no barcode, ???????????????, 0"
+}
+
+test "the weakest count leaves out positions that aren't settled" {
+  expect summary(report_on([(draw(a()), 1)])) == "incomplete ???????????????, ???????????????, 0"
+  expect report_on(scratched(a(), 5) + [(draw(a()), 1)]).weakest_count == 6
+  expect report_on([(copy draw(a())[..24], 2), (copy draw(b())[..24], 2)]).weakest_count == 0
+}
+
+test "a report takes in a sweep that wasn't ended, and the next parcel starts afresh" {
+  var decoder = Decoder.new(1)
+  decoder.push_all(:dark, draw(a())[..60])
+  expect decoder.end_parcel_with_report().reading() == "PKG-0042???????"
+  decoder.push_all(:dark, draw(a())[60..])
+  expect decoder.end_parcel_with_report().reading() == "????????-ZQ7X6D"
+  expect decoder.end_parcel_with_report() == report_on([], 1)
+}
