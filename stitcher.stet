@@ -16,6 +16,8 @@ pub type Shade = fragments.Shade
 pub type MinVotes = votes.MinVotes
 pub type Outcome = votes.Outcome
 pub type Report = reports.Report
+pub type MaxUnsettled = reports.MaxUnsettled
+pub type Match = reports.Match
 
 // Reads one scanner's stream, a parcel at a time. It's about 2 KB, and owns no other memory.
 pub type Decoder { ring: Ring, tally: Votes }

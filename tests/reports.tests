@@ -1,4 +1,5 @@
-// Reports, as a caller sees them. Runs are as drawn, and `min_votes` is 2 unless it's given.
+// Reports and matching, as a caller sees them. Runs are as drawn, and `min_votes` is 2 unless it's
+// given.
 
 import stitcher { Decoder, Label, MinVotes, Report, draw }
 import ../demo/conveyor { sweep }
@@ -31,6 +32,9 @@ fn summary(report: Report) -> Text {
 test "a label that's read" {
   report = report_on([(draw(a()), 3), (copy draw(a())[..54], 2)])
   expect summary(report) == "PKG-0042-ZQ7X, PKG-0042-ZQ7X6D, 3"
+  expect "{report.match_with([b(), a()])}" == "expected PKG-0042-ZQ7X"
+  expect "{report.match_with([b()])}" == "unexpected PKG-0042-ZQ7X"
+  expect "{report.match_with([])}" == "unexpected PKG-0042-ZQ7X"
 }
 
 test "a scratched label" {
@@ -41,6 +45,9 @@ test "a scratched label" {
   // The report is the same before and after the decoder goes on to read B.
   for _ in 0..2 {
     expect summary(report) == "incomplete ...?..........., PKG?0042-ZQ7X6D, 2"
+    expect "{report.match_with([b(), a(), a()])}" == "matched PKG-0042-ZQ7X"
+    expect "{report.match_with([b()])}" == "unmatched"
+    expect "{report.match_with([a()], max_unsettled: 0)}" == "too little"
     decoder.see([(draw(b()), 2)])
     expect decoder.end_parcel() == :label(b())
   }
@@ -49,21 +56,35 @@ test "a scratched label" {
 test "a label that lacks three characters" {
   report = report_on([(copy draw(a())[..72], 2), (copy draw(a())[90..], 2)])
   expect summary(report) == "incomplete ..........???.., PKG-0042-Z???6D, 2"
+  expect report.match_with([a()]) == :too_little
+  expect report.match_with([a(), b()], 3) == :matched(a())
+  expect "{report.match_with([a(), c()], 3)}" == "ambiguous"
+
+  // This is a limit that README.md gives: the parcel isn't listed, and a near label is.
+  expect report.match_with([c()], 3) == :matched(c())
 }
 
 test "a label that's disputed by part of another" {
   report = report_on([(draw(a()), 2), (copy draw(b())[..24], 2)])
   expect summary(report) == "disputed, ***-0042-ZQ7X6D, 2"
+  expect report.match_with([a(), b()]) == :too_little
+  expect report.match_with([a(), b()], 3) == :matched(a())
 }
 
 test "a scratched label that outvotes another" {
   report = report_on(scratched(a(), 8) + scratched(c(), 2))
   expect summary(report) == "incomplete ...?..........., PKG?0042-ZQ7X6D, 8"
+  expect report.match_with([a()]) == :matched(a())
+  expect report.match_with([a(), c()]) == :ambiguous
+  expect report.match_with([c(), c(), a()]) == :ambiguous
+  expect report.match_with([c()]) == :unmatched
 }
 
 test "a conflict" {
   report = report_on([(draw(a()), 1000), (draw(b()), 2)])
   expect summary(report) == "conflict, PKG-0042-ZQ7X6D, 1000"
+  expect "{report.match_with([a()], 7)}" == "conflict"
+  expect report.match_with([], 0) == :conflict
 }
 
 test "a label with a bad check" {
@@ -72,10 +93,27 @@ test "a label with a bad check" {
   expect report.outcome == :bad_check
   expect report.reading() == "PKG-0042-ZQ7X60"
   expect report.weakest_count == 2
+  expect report.match_with([a()], 7) == :unmatched
 }
 
 test "a parcel with no runs" {
-  expect summary(report_on([])) == "no barcode, ???????????????, 0"
+  report = report_on([])
+  expect summary(report) == "no barcode, ???????????????, 0"
+  expect report.match_with([a()], 7) == :too_little
+}
+
+test "two positions may be unsettled by default, and seven at most" {
+  expect report_on([(copy draw(a())[..90], 2)]).match_with([a()]) == :matched(a())
+  expect report_on([(copy draw(a())[..84], 2)]).match_with([a()]) == :too_little
+  expect report_on([(copy draw(a())[48..], 2)]).match_with([a()], 7) == :matched(a())
+  expect report_on([(copy draw(a())[..54], 2)]).match_with([a()], 7) == :too_little
+  expect stitcher.MaxUnsettled.of(each(-1, 8)) is none
+}
+
+test "enough votes is by the decoder that made the report" {
+  parts = scratched(a(), 12) + scratched(c(), 2)
+  expect report_on(parts, 2).match_with([a(), c()]) == :ambiguous
+  expect report_on(parts, 3).match_with([a(), c()]) == :matched(a())
 }
 
 test "the weakest count leaves out positions that aren't settled" {
