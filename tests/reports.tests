@@ -1,6 +1,7 @@
 // Reports and matching, as a caller sees them. Runs are as drawn, and `min_votes` is 2 unless it's
 // given.
 
+import random
 import stitcher { Decoder, Label, MinVotes, Report, draw }
 import ../demo/conveyor { sweep }
 
@@ -129,4 +130,23 @@ test "a report takes in a sweep that wasn't ended, and the next parcel starts af
   decoder.push_all(:dark, draw(a())[60..])
   expect decoder.end_parcel_with_report().reading() == "????????-ZQ7X6D"
   expect decoder.end_parcel_with_report() == report_on([], 1)
+}
+
+test "a report has the outcome that end_parcel gives, whatever came before" (seed: u32) {
+  var rng = random.new(seed), reporting = Decoder.new(), plain = Decoder.new()
+  for _ in 0..6 {
+    var parts = List<Part>()
+    for _ in 0..rng.below(5) {
+      runs = draw([a(), a(), b(), c()][rng.below(4)])
+      cut = 2 * rng.below(55)
+      parts.push((if rng.chance(0.5) { copy runs[..cut] } else { copy runs[cut..] }, rng.below(9)))
+    }
+
+    reporting.see(parts)
+    plain.see(parts)
+    report = reporting.end_parcel_with_report()
+    expect report.outcome == plain.end_parcel()
+    expect report == report_on(parts)
+    _ = report.match_with([a(), b(), c()], 7)
+  }
 }
