@@ -108,6 +108,28 @@ pub fn random_label(edit rng: Rng) -> Label {
   Label.parse(text) catch _ { panic("the text is from the alphabet") }
 }
 
+// Labels with consecutive serial numbers from 0, which take the place of the pattern's `#`s.
+pub fn serial_labels(pattern: Str, count: Size) -> List<Label> {
+  digits = pattern.count("#")
+  List.filled_by(count, serial => {
+    text = pattern.replace("#".repeat(digits), serial.zero_pad(digits))
+    Label.parse(text) catch _ { panic("{text} isn't a label") }
+  })
+}
+
+// Sweeps twice over all but the characters at positions `from..to`, as if a scratch had taken
+// those.
+pub fn scan_without(edit decoder: Decoder, label: Label, from: Int, to: Int) {
+  runs = stitcher.draw(label)
+  sweep(edit decoder, runs[..first_run(from)], 2)
+  sweep(edit decoder, runs[first_run(to - 1) + 6..], 2)
+}
+
+// Where a character's six runs start. The middle guard comes before position 7.
+fn first_run(position: Int) -> Int {
+  6 * (position + if position < 7 { 1 } else { 2 })
+}
+
 // A label that's tilted too far for any one sweep, and is also creased, badly inked and partly
 // covered.
 pub fn battered(label: Label, edit rng: Rng) -> Sticker {
