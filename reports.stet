@@ -45,10 +45,60 @@ pub type Report {
 
 pub Report is Equal
 
+// Whether this is the report on these votes.
+internal spec fn Report.describes(self, table: Votes) -> Bool {
+  (every p: Position {
+    are_candidates(@candidates[p], table, p)
+      and is_winner(@settled[p], table, p)
+      and is_shown_as(@shown[p], table, p)
+  })
+    and is_weakest(@weakest_count, table, label_size)
+    and if @outcome is :label(label) { table.settles_on(label.characters) }
+}
+
+spec fn are_candidates(bits: u64, table: Votes, p: Position) -> Bool {
+  (bits != 0) == table.has_enough_at(p)
+    and every c: Character { has_bit(bits, c) == (table.counts[p][c] >= table.min_votes) }
+}
+
+spec fn is_winner(winner: Character?, table: Votes, p: Position) -> Bool {
+  every c: Character { (winner == c) == table.wins(p, c) }
+}
+
+spec fn is_shown_as(mark: Ascii, table: Votes, p: Position) -> Bool {
+  if table.has_winner_at(p) {
+    any c: Character { table.wins(p, c) and mark == letter(c) }
+  } else {
+    mark == if table.has_enough_at(p) { '*' } else { '?' }
+  }
+}
+
+// Whether no character that's settled before `end` has fewer votes than this, and one has as many.
+// It's 0 if there's no such character.
+spec fn is_weakest(count: u16, table: Votes, end: Int) -> Bool {
+  (every p: Position {
+    every c: Character {
+      if p < end and table.wins(p, c) { 0 < count <= table.counts[p][c] }
+    }
+  })
+    and (count == 0 or any p: Position {
+      any c: Character { p < end and table.wins(p, c) and count == table.counts[p][c] }
+    })
+}
+
 internal fn report_on(table: Votes) -> Report {
+  claim result.describes(table)
+  claim result.outcome == table.outcome()
+
   var shown: [Ascii; label_size] = ['?'; label_size], weakest_count: u16 = 0
   var settled: [Character?; label_size] = [none; label_size], candidates = [u64(0); label_size]
   for position, counts in table.counts {
+    invariant every p in 0..position { are_candidates(candidates[p], table, p) }
+    invariant every p in 0..position { is_winner(settled[p], table, p) }
+    invariant every p in 0..position { is_shown_as(shown[p], table, p) }
+    invariant every p in position..label_size { shown[p] == '?' }
+    invariant is_weakest(weakest_count, table, position)
+
     candidates[position] = candidates_at(table, position)
     settled[position] = table.winner_at(position)
     if settled[position] is some(winner) {
@@ -63,8 +113,18 @@ internal fn report_on(table: Votes) -> Report {
 }
 
 fn candidates_at(table: Votes, position: Position) -> u64 {
+  claim are_candidates(result, table, position)
+
   var bits: u64 = 0
   for character, count in table.counts[position] {
+    invariant every c: Character {
+      has_bit(bits, c) == (c < character and table.counts[position][c] >= table.min_votes)
+    }
+
+    invariant (bits != 0) == any c: Character {
+      c < character and table.counts[position][c] >= table.min_votes
+    }
+
     if count >= table.min_votes { bits |= u64(1) << character }
   }
 
@@ -75,7 +135,13 @@ fn has_bit(bits: u64, character: Character) -> Bool { ((bits >> character) & 1) 
 
 // All 15 positions, with both checks. Each shows its settled character, or `?` if none has enough
 // votes, or `*` if it's disputed.
-pub fn Report.reading(self) -> Str { @shown[..].as_str() }
+pub fn Report.reading(self) -> Str {
+  claim never panics
+  claim never allocates
+  claim result.size == 15 and every p: Position { result[p] == @shown[p] }
+
+  @shown[..].as_str()
+}
 
 // Looks for the parcel among these labels, which may be in any order and have repeats. With more
 // than two positions unsettled, a parcel that isn't listed can be matched with a label that is.

@@ -167,6 +167,37 @@ pub fn Decoder.end_parcel(edit self) -> Outcome {
 
 // Signals the gap as `end_parcel` does, and returns what was seen along with the outcome.
 pub fn Decoder.end_parcel_with_report(edit self) -> Report {
+  claim never panics
+  claim never allocates
+  claim terminates
+
+  // It's made from the same table as `end_parcel`'s outcome, so only this parcel's runs count.
+  claim reports.report_on returned result
+  claim before reports.report_on(table) {
+    table.min_votes == old @tally.min_votes and every p: Position {
+      every c: Character {
+        table.counts[p][c] == min(65_535, times_read(old @ring.runs, p, c))
+      }
+    }
+  }
+
+  claim symbols.recognize.calls.size <= 30 * 36
+  claim Votes.add.calls.size <= 30 * 30
+  claim Ring.store.calls.size <= 60
+  claim labels.next_remainders.calls.size <= 15 * 37 * 37 * 37 + 15
+
+  // Nothing is carried across the gap.
+  claim identical(self, Decoder.new(old @tally.min_votes))
+
+  spec runs = @ring.runs
+  prove every p: Position {
+    every c: Character {
+      reading.votes_before(runs, runs.size, p, c) == times_read(runs, p, c)
+    }
+  } by {
+    reading.each_crossing_votes_once(runs, p, c)
+  }
+
   @ring.flush(edit @tally)
   report = reports.report_on(@tally)
   self = Decoder.new(@tally.min_votes)

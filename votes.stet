@@ -191,6 +191,8 @@ pub fn Votes.outcome(self) -> Outcome {
 
 // Returns the character that a position is settled on, if there is one.
 pub fn Votes.winner_at(self, position: Position) -> Character? {
+  claim every c: Character { (result == c) == @wins(position, c) }
+
   (leader, rival_votes) = rank(@counts[position])
   count = @counts[position][leader]
   is_disputed = rival_votes >= @min_votes and count < clear_lead * Int(rival_votes)
