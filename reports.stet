@@ -1,5 +1,6 @@
 // What was seen on one parcel, and which of the labels that the caller expects it could be.
 
+import cost
 import ./labels { Character, Label, label_size, letter }
 import ./votes { Outcome, Position, Votes }
 
@@ -146,16 +147,52 @@ pub fn Report.reading(self) -> Str {
 // Looks for the parcel among these labels, which may be in any order and have repeats. With more
 // than two positions unsettled, a parcel that isn't listed can be matched with a label that is.
 pub fn Report.match_with(self, listed: [Label], max_unsettled: MaxUnsettled = 2) -> Match {
+  claim never panics
+  claim never allocates
+  claim cost.steps() <= 20 * listed.size + 40
+
+  claim if @outcome is :label(label) {
+    result == if listed.has(label) { Match.expected(label) } else { Match.unexpected(label) }
+  }
+
+  claim if @outcome is :conflict { result is :conflict }
+  claim every table: Votes {
+    if @describes(table) and @outcome is not :label(_) and @outcome is not :conflict {
+      follows_votes(result, table, listed, max_unsettled)
+    }
+  }
+
+  // A parcel that lacks at most two characters is never sent to another's address, listed or not.
+  claim every table: Votes {
+    every own: Label {
+      if @describes(table) and table.unsettled() <= 2 and table.settles_only_on(own) {
+        match result {
+          :expected(label) | :unexpected(label) | :matched(label) => label == own
+          else => true
+        }
+      }
+    }
+  } by {
+    if result is :expected(label) | :unexpected(label) | :matched(label) {
+      two_gaps_leave_one_label(table, label, own)
+    }
+  }
+
   if @outcome is :label(label) {
     return if listed.has(label) { :expected(label) } else { :unexpected(label) }
   }
 
   if @outcome is :conflict { return :conflict }
-  if @settled.count(character => character is none) > max_unsettled { return :too_little }
+  if @unsettled() > max_unsettled { return :too_little }
 
   // A label that was outvoted can't be matched, but it still makes another that fits ambiguous.
   var found: Label? = none
-  for label in listed {
+  for done, label in listed {
+    invariant if found is some(only) { listed[..done].has(only) and @fits(only) }
+    invariant every at in 0..done {
+      if @fits(listed[at]) { found == listed[at] }
+    }
+
     if not @fits(label) { continue }
     if found is some(other) and other != label { return :ambiguous }
     found = label
@@ -164,8 +201,42 @@ pub fn Report.match_with(self, listed: [Label], max_unsettled: MaxUnsettled = 2)
   if found is some(label) and @agrees_with(label) { :matched(label) } else { :unmatched }
 }
 
+// Whether this is the answer for a parcel that's neither read nor a conflict.
+spec fn follows_votes(answer: Match, table: Votes, listed: [Label], max_unsettled: Int) -> Bool {
+  if table.unsettled() > max_unsettled { return answer is :too_little }
+  if any a in listed {
+    any b in listed { a != b and table.admits(a) and table.admits(b) }
+  } {
+    return answer is :ambiguous
+  }
+
+  match answer {
+    :matched(label) => listed.has(label) and table.admits(label) and table.settles_only_on(label)
+    :unmatched => every label in listed {
+      not (table.admits(label) and table.settles_only_on(label))
+    }
+    else => false
+  }
+}
+
+fn Report.unsettled(self) -> Int {
+  claim every table: Votes {
+    if @describes(table) { result == table.unsettled() }
+  } by {
+    prove if @describes(table) {
+      every p in 0..label_size { (@settled[p] is none) == not table.has_winner_at(p) }
+    }
+  }
+
+  @settled.count(character => character is none)
+}
+
 // Whether the label's own character has enough votes wherever any character has.
 fn Report.fits(self, label: Label) -> Bool {
+  claim every table: Votes {
+    if @describes(table) { result == table.admits(label) }
+  }
+
   for position, bits in @candidates {
     if bits != 0 and not has_bit(bits, label.characters[position]) { return false }
   }
@@ -175,9 +246,22 @@ fn Report.fits(self, label: Label) -> Bool {
 
 // Whether the label has every settled character.
 fn Report.agrees_with(self, label: Label) -> Bool {
+  claim every table: Votes {
+    if @describes(table) { result == table.settles_only_on(label) }
+  }
+
   for position, settled in @settled {
     if settled is some(character) and character != label.characters[position] { return false }
   }
 
   true
+}
+
+// Two labels with every settled character can only differ where none is, and that takes three.
+proof fn two_gaps_leave_one_label(table: Votes, a: Label, b: Label) {
+  claim if table.unsettled() <= 2 and table.settles_only_on(a) and table.settles_only_on(b) {
+    a == b
+  }
+
+  labels.labels_are_far_apart(a.characters, b.characters)
 }

@@ -116,6 +116,26 @@ pub spec fn Votes.settles_on(self, reading: Characters) -> Bool {
   every p in 0..label_size { @wins(p, reading[p]) }
 }
 
+pub spec fn Votes.unsettled(self) -> Int {
+  range_list(0, label_size).count(p => not @has_winner_at(p))
+}
+
+// Whether a label's own character has enough votes at every position where any character has.
+pub spec fn Votes.admits(self, label: Label) -> Bool {
+  every p in 0..label_size {
+    not @has_enough_at(p) or @counts[p][label.characters[p]] >= @min_votes
+  }
+}
+
+// Whether every settled character is this label's.
+pub spec fn Votes.settles_only_on(self, label: Label) -> Bool {
+  every p in 0..label_size {
+    every c: Character {
+      if @wins(p, c) { c == label.characters[p] }
+    }
+  }
+}
+
 pub fn Votes.outcome(self) -> Outcome {
   claim if result is :label(label) { @is_complete(label.characters) }
   claim (result is :conflict) == @has_conflict()
