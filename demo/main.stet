@@ -1,4 +1,5 @@
-// Sends a few unlucky parcels past a simulated scanner, and prints what's read on each.
+// Sends a few unlucky parcels past a simulated scanner, and prints what's read on each. The last
+// can't be read, and is matched with the day's manifest.
 
 import random
 import stitcher { Decoder, Label }
@@ -29,4 +30,13 @@ fn main() {
     for sticker in stickers { conveyor.scan(edit decoder, sticker.sweeps(edit rng)) }
     Console.print("{description.pad_end(26)}{decoder.end_parcel()}")
   }
+
+  scratched = Sticker { label, tilt: 15.0, cover: Cover { left: 52.0, right: 56.0, top: 40.0 } }
+  conveyor.scan(edit decoder, scratched.sweeps(edit rng))
+  report = decoder.end_parcel_with_report()
+  manifest = conveyor.serial_labels("PKG-####-ZQ7X", 10_000)
+  Console.print("scratched                 {report.outcome}")
+  Console.print("  its reading             {report.reading()}")
+  Console.print("  its weakest count       {report.weakest_count}")
+  Console.print("  among 10,000 labels     {report.match_with(manifest)}")
 }

@@ -13,6 +13,10 @@ test "the demo prints what README.md shows" {
     right half torn off       incomplete .......????????
     old label left on         conflict
     no label                  no barcode
+    scratched                 incomplete ...?...........
+      its reading             PKG?0042-ZQ7X6D
+      its weakest count       14
+      among 10,000 labels     matched PKG-0042-ZQ7X
 
     """
 }
