@@ -1,5 +1,5 @@
 # Torn Barcode Stitcher
-A Stet package that reads a barcode from the light and dark runs of a laser's sweeps, even when the label is so tilted, creased or covered that no sweep crosses all of it. Each piece that touches a guard pattern votes in a small table, and at the gap after a parcel you get one label or the reason why not. It reads in either direction and at any scale, in about 2 KB and with no heap.
+A Stet package that reads a barcode from the light and dark runs of a laser's sweeps, even when the label is so tilted, creased or covered that no sweep crosses all of it. Each piece that touches a guard pattern votes in a small table, and at the gap after a parcel you get one label or the reason why not. It reads in either direction and at any scale, in about 2 KB and with no heap. A parcel that can't be read can often be matched with a list of the labels that you expect.
 
 ## Using it
 Add it with `stet add PATH/TO/THIS/FOLDER local/stitcher`.
@@ -33,6 +33,7 @@ fn main() {
 | `push_all(first, widths)` | Takes several, whose shades alternate from `first`. |
 | `end_sweep()` | Keeps the next sweep's runs from being taken to continue this one. |
 | `end_parcel()` | Signals the gap. Returns the outcome, and forgets the parcel. |
+| `end_parcel_with_report()` | Does the same, and returns a report of what was seen (see below). |
 | `Label.parse(text)`, `draw(label)` | Make a label, and its bar and space widths in modules, bar first. |
 
 If several reasons apply to a parcel, its outcome is the first of them.
@@ -46,10 +47,71 @@ If several reasons apply to a parcel, its outcome is the first of them.
 | `:disputed` | At some position, two characters have enough votes and neither leads by 4 to 1. |
 | `:bad_check` | Every position is settled, but either check fails. |
 
+## Reports and matching
+A report is a value of under 200 bytes with no heap, which you can keep while later parcels pass, and match any number of times.
+
+```stet
+import local/stitcher { Decoder, Label }
+
+fn main() {
+  manifest = [Label.parse("1Z999AN101234"), Label.parse("PKG-0042-ZQ7X")]
+  runs = stitcher.draw(manifest[1])
+
+  var decoder = Decoder.new()
+  for _ in 0..2 {
+    decoder.push_all(:dark, runs[..24])  // A scratch has taken the fourth character.
+    decoder.end_sweep()
+    decoder.push_all(:dark, runs[30..])
+    decoder.end_sweep()
+  }
+
+  report = decoder.end_parcel_with_report()
+  Console.print(report.reading())  // PKG?0042-ZQ7X6D
+  match report.match_with(manifest) {
+    :expected(label) | :matched(label) => Console.print("sort {label}")  // sort PKG-0042-ZQ7X
+    answer => Console.print("send it to a person: {answer}, {report.reading()}")
+  }
+}
+```
+
+A position is *settled* if a character has enough votes and leads by 4 to 1 every rival that has enough. A label *fits* if its own character has enough votes at every position where any character has. "Enough" is the `min_votes` of the decoder that made the report.
+
+| Of a report | What it gives |
+|-|-|
+| `outcome` | What `end_parcel` would have returned. A match never changes it. |
+| `reading()` | All 15 positions, with both checks. Each shows its settled character, or `?` if none has enough votes, or `*` if it's disputed. |
+| `weakest_count` | The fewest votes that any settled character has, or 0 if none is settled. It shows a printer fading before reads fail. |
+| `match_with(listed, max_unsettled)` | The first answer below that applies. The labels may be in any order, and repeats count as one. `max_unsettled` is 0 to 7, and 2 by default. |
+
+| Answer | Meaning |
+|-|-|
+| `:expected(label)`, `:unexpected(label)` | The outcome is this label, which is on the list, or isn't. |
+| `:conflict` | That's the outcome, whatever the list holds. |
+| `:too_little` | More than `max_unsettled` positions are unsettled. |
+| `:ambiguous` | Two different listed labels fit, however much more often one was seen. |
+| `:matched(label)` | One listed label fits, and it has every settled character. |
+| `:unmatched` | None of those. |
+
+An answer prints as its words and any label, as in `too little` or `matched PKG-0042-ZQ7X`. A list of 100,000 takes under 1 ms.
+
 ## Limits
-The rates are from simulations, which bench/rates.stet repeats. tests/limits.tests has examples.
+The rates are from simulations, which bench/rates.stet and bench/matching.stet repeat. tests/limits.tests has examples.
 
 **A reported label can be wrong.** The checks catch any one or two wrong characters, but three or more pass about 1 time in 1,369, and more votes don't help. Of a million pairs of halves from different labels, 718 were joined into a label that's on neither. Of ten million labels with a random fold, 8 were misread.
+
+**With three or more positions unsettled, a parcel that's missing from the list can be matched with a near serial number.** The votes can't settle that. For example, PKG-0042-ZQ7X and PKG-0114-ZQ7X both fit `PKG-0???-ZQ7X6D`. So only raise `max_unsettled` above 2 if the list has every parcel.
+
+These rates are for a list of 10,000 consecutive serial numbers, PKG-0000-ZQ7X to PKG-9999-ZQ7X. Each parcel lost each stretch of adjacent positions in turn, with `max_unsettled` high enough to allow it, and was matched with and without its own label on the list.
+
+| Positions unsettled | 1 or 2 | 3 | 4 | 5 | 6 | 7 |
+|-|-|-|-|-|-|-|
+| Not listed, and matched with another label | 0 | 4.6% | 5.1% | 5.7% | 6.4% | 7.3% |
+| The same, at the worst stretch | 0 | 29.6% | 29.6% | 29.6% | 29.6% | 29.6% |
+| Listed, and matched with its own | 100% | 87.4% | 78.2% | 67.2% | 54.1% | 38.0% |
+
+The worst stretches take three of the serial's four digits. With the serial at the end of the text, the first row is 2.6% to 5.5% from three positions on, and the worst is the same.
+
+**A match has less to check it than a read.** Two unsettled positions use up both checks, so one wrong settled character can then be enough to match another listed label. And a scratch can hide a conflict: a second label that's outvoted by 4 to 1 only stops a match if it's listed too.
 
 **On a slow or stopped belt, raise `min_votes`, or hold back sweeps while the belt stands still.** Other print beside a label casts a stray vote now and then, and strays can add up to a second complete label, which is a conflict however seldom it was seen. This is how often one good label was a conflict:
 
@@ -76,6 +138,10 @@ The rates are from simulations, which bench/rates.stet repeats. tests/limits.tes
     right half torn off       incomplete .......????????
     old label left on         conflict
     no label                  no barcode
+    scratched                 incomplete ...?...........
+      its reading             PKG?0042-ZQ7X6D
+      its weakest count       14
+      among 10,000 labels     matched PKG-0042-ZQ7X
 
 `stet build bench/main.stet -o tmp/bench && tmp/bench` times 300 million runs. They take 3 to 6 ns each on one core. `end_parcel` takes about 1 µs, or 35 µs with two labels, and under 1 ms with votes for everything.
 
@@ -108,15 +174,22 @@ These are about the table's counts. They don't say that a label, or the two in a
 - Two different labels differ in at least three of their 15 characters.
 - If wrong characters are read `min_votes` times at no more than two positions, the outcome is never another label, or a conflict.
 
+**Reports and matches**
+- A report is made from the same table as `end_parcel`'s outcome, which has only that parcel's votes. Its outcome is the same, and the decoder is left identical to a new one. A report holds no link to the decoder, and matching only reads it.
+- The reading and the weakest count are just as they're described above.
+- Every answer is the first in its table that applies. So a matched label is on the list, has every settled character, and is the only listed label that fits.
+- With at most two positions unsettled and no wrong character settled, no answer names another label than the parcel's own, even if its own isn't listed.
+
 **Work and safety**
 - No stream makes the decoder panic, and every call to it ends. The compiler also checks that no such call allocates.
-- `push` and `end_sweep` look up at most 36 symbols and cast at most 30 votes, and `push_all` at most that for each run. `end_parcel` does at most 30 times that, and at most 759,810 steps of the checks.
+- `push` and `end_sweep` look up at most 36 symbols and cast at most 30 votes, and `push_all` at most that for each run. `end_parcel` does at most 30 times that, and at most 759,810 steps of the checks. So does `end_parcel_with_report`.
+- `match_with` never panics or allocates, and takes at most 20 steps for each listed label, and 40 more. A step is about one pass of a loop.
 - `Label.parse` accepts exactly the texts of 13 characters from the alphabet, keeps those characters, and never panics.
 
 ## What's only tested
-- **That a printed label is read.** The proofs take the patterns and the alphabet as given, and say nothing of `draw` or of a label's text. Tests pin every pattern, and read drawn labels: every stretch of one in both directions, at random scales, and on simulated parcels.
+- **That a printed label is read.** The proofs take the patterns and the alphabet as given, and say nothing of `draw`, of a label's text, or of which letter a reading shows for a character. Tests pin every pattern, and read drawn labels: every stretch of one in both directions, at random scales, and on simulated parcels.
 - **How well it stands up to noise:** the patterns' tolerance of misplaced edges, that no guard is seen across two symbols, and how rarely other print casts a vote, including barcodes in the style of Code 128. Print that happens to match is a vote like any other.
-- **Time.** The claims count lookups, votes and steps of the checks, and wouldn't notice a loop that did none of those. So test/long_parcel.stet checks that a run takes at most 20 times as long in a parcel of over 7 million as in a short one.
-- Which reason `Label.parse` gives for a bad text, and how an outcome is printed.
+- **Time.** The claims count lookups, votes and steps of the checks, and wouldn't notice a loop that did none of those. So test/long_parcel.stet checks that a run takes at most 20 times as long in a parcel of over 7 million as in a short one. test/long_list.stet checks that 100,000 labels are matched in 5 ms.
+- Which reason `Label.parse` gives for a bad text, and how an outcome or a match is printed.
 
-The decoder's calls are also compared with a plain reader that shares only the patterns with them, in case the claims share a mistake with the code. The package has never been tried on a real scanner.
+The decoder's calls are also compared with a plain reader that shares only the patterns with them, in case the claims share a mistake with the code. Reports and matches are compared with a plain version too. The package has never been tried on a real scanner.

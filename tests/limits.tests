@@ -28,3 +28,25 @@ test "a lead of 9 to 1 is lost once the leader's count has stopped" {
   sweep(edit decoder, draw(Label.parse("AKG-0042-ZQ7X"))[..12], 16_384)
   expect decoder.end_parcel() == :disputed
 }
+
+test "a parcel that isn't listed and lacks three characters can be matched with a near serial" {
+  (own, near) = (Label.parse("PKG-0042-ZQ7X"), Label.parse("PKG-0114-ZQ7X"))
+  others = conveyor.serial_labels("PKG-####-ZQ7X", 10_000).filter(label => label != own)
+  var decoder = Decoder.new()
+  conveyor.scan_without(edit decoder, own, 5, 8)
+  report = decoder.end_parcel_with_report()
+  expect report.reading() == "PKG-0???-ZQ7X6D"
+  expect report.match_with(others) == :too_little
+  expect report.match_with(others, 3) == :matched(near)
+  expect report.match_with(others + [own], 3) == :ambiguous
+}
+
+test "a parcel that lacks two characters can be matched with another if a third is misread" {
+  (own, near) = (Label.parse("PKG-0042-ZQ7X"), Label.parse("PKG-0114-ZQ7X"))
+  var decoder = Decoder.new()
+  sweep(edit decoder, draw(own)[..36] + draw(near)[36..42], 2)
+  sweep(edit decoder, draw(own)[60..], 2)
+  report = decoder.end_parcel_with_report()
+  expect report.reading() == "PKG-01??-ZQ7X6D"
+  expect report.match_with([own, near]) == :matched(near)
+}
