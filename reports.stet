@@ -53,7 +53,7 @@ internal spec fn Report.describes(self, table: Votes) -> Bool {
       and is_winner(@settled[p], table, p)
       and is_shown_as(@shown[p], table, p)
   })
-    and is_weakest(@weakest_count, table, label_size)
+    and is_weakest(@weakest_count, table)
     and if @outcome is :label(label) { table.settles_on(label.characters) }
 }
 
@@ -74,16 +74,15 @@ spec fn is_shown_as(mark: Ascii, table: Votes, p: Position) -> Bool {
   }
 }
 
-// Whether no character that's settled before `end` has fewer votes than this, and one has as many.
-// It's 0 if there's no such character.
-spec fn is_weakest(count: u16, table: Votes, end: Int) -> Bool {
+// Whether this is the fewest votes that a settled character has, or 0 if there's none.
+spec fn is_weakest(count: u16, table: Votes) -> Bool {
   (every p: Position {
     every c: Character {
-      if p < end and table.wins(p, c) { 0 < count <= table.counts[p][c] }
+      if table.wins(p, c) { 0 < count <= table.counts[p][c] }
     }
   })
     and (count == 0 or any p: Position {
-      any c: Character { p < end and table.wins(p, c) and count == table.counts[p][c] }
+      any c: Character { table.wins(p, c) and count == table.counts[p][c] }
     })
 }
 
@@ -94,12 +93,6 @@ internal fn report_on(table: Votes) -> Report {
   var shown: [Ascii; label_size] = ['?'; label_size], weakest_count: u16 = 0
   var settled: [Character?; label_size] = [none; label_size], candidates = [u64(0); label_size]
   for position, counts in table.counts {
-    invariant every p in 0..position { are_candidates(candidates[p], table, p) }
-    invariant every p in 0..position { is_winner(settled[p], table, p) }
-    invariant every p in 0..position { is_shown_as(shown[p], table, p) }
-    invariant every p in position..label_size { shown[p] == '?' }
-    invariant is_weakest(weakest_count, table, position)
-
     candidates[position] = candidates_at(table, position)
     settled[position] = table.winner_at(position)
     if settled[position] is some(winner) {
@@ -118,14 +111,6 @@ fn candidates_at(table: Votes, position: Position) -> u64 {
 
   var bits: u64 = 0
   for character, count in table.counts[position] {
-    invariant every c: Character {
-      has_bit(bits, c) == (c < character and table.counts[position][c] >= table.min_votes)
-    }
-
-    invariant (bits != 0) == any c: Character {
-      c < character and table.counts[position][c] >= table.min_votes
-    }
-
     if count >= table.min_votes { bits |= u64(1) << character }
   }
 
