@@ -183,13 +183,13 @@ These are about the table's counts. They don't say that a label, or the two in a
 **Work and safety**
 - No stream makes the decoder panic, and every call to it ends. The compiler also checks that no such call allocates.
 - `push` and `end_sweep` look up at most 36 symbols and cast at most 30 votes, and `push_all` at most that for each run. `end_parcel` does at most 30 times that, and at most 759,810 steps of the checks. So does `end_parcel_with_report`.
-- `match_with` never panics or allocates, and takes at most 20 steps for each listed label, and 40 more. A step is about one pass of a loop.
+- `match_with` ends, never panics or allocates, and makes no more tests of whether a label fits than there are listed labels.
 - `Label.parse` accepts exactly the texts of 13 characters from the alphabet, keeps those characters, and never panics.
 
 ## What's only tested
 - **That a printed label is read.** The proofs take the patterns and the alphabet as given, and say nothing of `draw`, of a label's text, or of which letter a reading shows for a character. Tests pin every pattern, and read drawn labels: every stretch of one in both directions, at random scales, and on simulated parcels.
 - **How well it stands up to noise:** the patterns' tolerance of misplaced edges, that no guard is seen across two symbols, and how rarely other print casts a vote, including barcodes in the style of Code 128. Print that happens to match is a vote like any other.
-- **Time.** The claims count lookups, votes and steps of the checks, and wouldn't notice a loop that did none of those. So test/long_parcel.stet checks that a run takes at most 20 times as long in a parcel of over 7 million as in a short one. test/long_list.stet checks that 100,000 labels are matched in 5 ms.
+- **Time.** The claims count lookups, votes, steps of the checks and tests of a fit, and wouldn't notice a loop that did none of those. So test/long_parcel.stet checks that a run takes at most 20 times as long in a parcel of over 7 million as in a short one. test/long_list.stet checks that 100,000 labels are matched in 5 ms.
 - Which reason `Label.parse` gives for a bad text, and how an outcome or a match is printed.
 
 The decoder's calls are also compared with a plain reader that shares only the patterns with them, in case the claims share a mistake with the code. Reports and matches are compared with a plain version too. The package has never been tried on a real scanner.

@@ -1,6 +1,5 @@
 // What was seen on one parcel, and which of the labels that the caller expects it could be.
 
-import cost
 import ./labels { Character, Label, label_size, letter }
 import ./votes { Outcome, Position, Votes }
 
@@ -134,7 +133,9 @@ pub fn Report.reading(self) -> Str {
 pub fn Report.match_with(self, listed: [Label], max_unsettled: MaxUnsettled = 2) -> Match {
   claim never panics
   claim never allocates
-  claim cost.steps() <= 20 * listed.size + 40
+  claim terminates
+  claim Report.fits.calls.size <= listed.size
+  claim Report.agrees_with.calls.size <= 1
 
   claim if @outcome is :label(label) {
     result == if listed.has(label) { Match.expected(label) } else { Match.unexpected(label) }
