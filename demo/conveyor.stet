@@ -112,8 +112,7 @@ pub fn random_label(edit rng: Rng) -> Label {
 pub fn serial_labels(pattern: Str, count: Size) -> List<Label> {
   digits = pattern.count("#")
   List.filled_by(count, serial => {
-    text = pattern.replace("#".repeat(digits), serial.zero_pad(digits))
-    Label.parse(text) catch _ { panic("{text} isn't a label") }
+    Label.parse(pattern.replace("#".repeat(digits), serial.zero_pad(digits)))
   })
 }
 
