@@ -25,7 +25,7 @@ const delay = (right_size + 2) * runs_per_symbol
 const short_row = 2
 
 // Stands in for a run that wasn't seen. No symbol contains one, so no fragment crosses one.
-const unseen: u32 = 0
+pub const unseen: u32 = 0
 
 // Dark runs are in the even slots. A slot's number is a u8, and is meant to wrap around.
 // `runs` is all that has been stored, which only proofs keep. The slots hold the last 256.
@@ -56,6 +56,11 @@ pub spec fn ready_for(runs: [u32], shade: Shade) -> [u32] {
   if (shade == :dark) == (runs.size % 2 == 0) { runs } else { runs + [0] }
 }
 
+// The runs, and then some more whose shades alternate from `first`.
+pub spec fn followed_by(runs: [u32], first: Shade, widths: [u32]) -> [u32] {
+  if widths.is_empty() { runs } else { ready_for(runs, first) + widths }
+}
+
 pub inline fn Ring.push(edit self, shade: Shade, width: u32, edit votes: Votes) {
   proved require @is_in_step()
 
@@ -68,6 +73,31 @@ pub inline fn Ring.push(edit self, shade: Shade, width: u32, edit votes: Votes) 
   @store(width, edit votes)
 }
 
+pub fn Ring.push_all(edit self, first: Shade, widths: [u32], edit votes: Votes) {
+  proved require @is_in_step()
+
+  claim @is_in_step()
+  claim @runs == followed_by(old @runs, first, widths)
+  claim if (old self).has_cast(old votes) { @has_cast(votes) }
+
+  claim recognize.calls.size <= 36 * widths.size
+  claim Votes.add.calls.size <= 30 * widths.size
+  claim Ring.store.calls.size <= widths.size + 1
+
+  var is_dark = first == :dark
+  for done, width in widths {
+    invariant @is_in_step() and @runs == followed_by(old @runs, first, widths[..done])
+    invariant if (old self).has_cast(old votes) { @has_cast(votes) }
+    invariant is_dark == ((first == :dark) == (done % 2 == 0))
+    invariant recognize.calls.size <= 36 * done
+    invariant Votes.add.calls.size <= 30 * done
+    invariant Ring.store.calls.size == @runs.size - (old @runs).size
+
+    @push(if is_dark { :dark } else { :light }, width, edit votes)
+    is_dark = not is_dark
+  }
+}
+
 // Keeps the runs that follow from joining those that came before.
 pub fn Ring.cut(edit self, edit votes: Votes) {
   proved require @is_in_step()
@@ -77,6 +107,16 @@ pub fn Ring.cut(edit self, edit votes: Votes) {
   claim if (old self).has_cast(old votes) { @has_cast(votes) }
 
   @store(unseen, edit votes)
+}
+
+pub fn Ring.newest_shade(self) -> Shade {
+  if @next % 2 == 1 { :dark } else { :light }
+}
+
+// Changes the newest run's width. No bar that has been looked at has a row that reaches so far.
+pub inline fn Ring.set_newest(edit self, width: u32) {
+  @widths[@next -% 1] = width
+  @runs = proof_only(@runs[..@runs.size - 1] + [width])
 }
 
 // Looks at the bars that are still waiting.

@@ -7,6 +7,7 @@ import ./fragments { Ring, ready_for }
 import ./labels { Character, Characters }
 import ./reading { times_read, times_shown }
 import ./reports
+import ./specks { Joiner }
 import ./symbols
 import ./votes { Position, Votes }
 
@@ -20,32 +21,36 @@ pub type MaxUnsettled = reports.MaxUnsettled
 pub type Match = reports.Match
 
 // Reads one scanner's stream, a parcel at a time. It's about 2 KB, and owns no other memory.
-pub type Decoder { ring: Ring, tally: Votes }
+pub type Decoder { joiner: Joiner, ring: Ring, tally: Votes }
   claim @ring.is_in_step() and @ring.has_cast(@tally)
   claim every pub method { @tally.min_votes == old @tally.min_votes }
+  claim every pub method { @joiner.speck_width == old @joiner.speck_width }
 
 // `min_votes` is how many times each character has to be read.
-pub fn Decoder.new(min_votes: MinVotes = 2) -> Decoder {
-  claim result.tally.min_votes == min_votes
-  claim result.ring.runs.is_empty()
+//
+// A run from 1 up to `speck_width` is a speck, and counts as part of the run that it interrupts.
+// Keep that below the narrowest bar or space of the smallest label. A quarter of a module is good.
+pub fn Decoder.new(min_votes: MinVotes = 2, speck_width: u32 = 0) -> Decoder {
+  claim result.tally.min_votes == min_votes and result.joiner.speck_width == speck_width
+  claim result.joiner.given.is_empty() and result.ring.runs.is_empty()
 
-  Decoder { ring: Ring.new(), tally: Votes.new(min_votes) }
+  Decoder { joiner: Joiner.new(speck_width), ring: Ring.new(), tally: Votes.new(min_votes) }
 }
 
 // Takes the next run, with its width in any unit. Shades should alternate. A repeated shade or a
-// width of 0 is taken as a glitch, and no fragment is read across it.
+// width of 0 is taken as a glitch, and nothing is joined or read across it.
 pub fn Decoder.push(edit self, shade: Shade, width: u32) {
   claim never panics
   claim never allocates
   claim terminates
-  claim @ring.runs == ready_for(old @ring.runs, shade) + [width]
+  claim @joiner.given == ready_for(old @joiner.given, shade) + [width]
 
   // In each direction, that's one guard, the 8 symbols before it and the 9 after it.
   claim symbols.recognize.calls.size <= 36
   claim Votes.add.calls.size <= 30
   claim Ring.store.calls.size <= 2
 
-  @ring.push(shade, width, edit @tally)
+  @joiner.push(shade, width, edit @ring, edit @tally)
 }
 
 // Takes several runs, whose shades alternate from `first`. They needn't be a whole sweep.
@@ -53,25 +58,18 @@ pub fn Decoder.push_all(edit self, first: Shade, widths: [u32]) {
   claim never panics
   claim never allocates
   claim terminates
-  claim @ring.runs
-    == if widths.is_empty() { old @ring.runs } else { ready_for(old @ring.runs, first) + widths }
+  claim @joiner.given
+    == if widths.is_empty() {
+      old @joiner.given
+    } else {
+      ready_for(old @joiner.given, first) + widths
+    }
 
   claim symbols.recognize.calls.size <= 36 * widths.size
   claim Votes.add.calls.size <= 30 * widths.size
   claim Ring.store.calls.size <= widths.size + 1
 
-  var is_dark = first == :dark
-  for done, width in widths {
-    invariant @ring.runs
-      == if done == 0 { old @ring.runs } else { ready_for(old @ring.runs, first) + widths[..done] }
-    invariant is_dark == ((first == :dark) == (done % 2 == 0))
-    invariant symbols.recognize.calls.size <= 36 * done
-    invariant Votes.add.calls.size <= 30 * done
-    invariant Ring.store.calls.size == @ring.runs.size - (old @ring.runs).size
-
-    @ring.push(if is_dark { :dark } else { :light }, width, edit @tally)
-    is_dark = not is_dark
-  }
+  @joiner.push_all(first, widths, edit @ring, edit @tally)
 }
 
 // Says that the beam has finished a sweep, so that the next one's runs aren't taken to continue it.
@@ -79,13 +77,13 @@ pub fn Decoder.end_sweep(edit self) {
   claim never panics
   claim never allocates
   claim terminates
-  claim @ring.runs == old @ring.runs + [0]
+  claim @joiner.given == old @joiner.given + [0]
 
   claim symbols.recognize.calls.size <= 36
   claim Votes.add.calls.size <= 30
   claim Ring.store.calls.size <= 1
 
-  @ring.cut(edit @tally)
+  @joiner.cut(edit @ring, edit @tally)
 }
 
 // Signals the gap after a parcel. Returns what was read on it, and forgets all that was seen.
@@ -136,7 +134,7 @@ pub fn Decoder.end_parcel(edit self) -> Outcome {
   claim labels.next_remainders.calls.size <= 15 * 37 * 37 * 37 + 15
 
   // Nothing is carried across the gap.
-  claim identical(self, Decoder.new(old @tally.min_votes))
+  claim identical(self, Decoder.new(old @tally.min_votes, old @joiner.speck_width))
 
   spec runs = @ring.runs
   prove every p: Position {
@@ -161,7 +159,7 @@ pub fn Decoder.end_parcel(edit self) -> Outcome {
 
   @ring.flush(edit @tally)
   outcome = @tally.outcome()
-  self = Decoder.new(@tally.min_votes)
+  self = Decoder.new(@tally.min_votes, @joiner.speck_width)
   outcome
 }
 
@@ -187,7 +185,7 @@ pub fn Decoder.end_parcel_with_report(edit self) -> Report {
   claim labels.next_remainders.calls.size <= 15 * 37 * 37 * 37 + 15
 
   // Nothing is carried across the gap.
-  claim identical(self, Decoder.new(old @tally.min_votes))
+  claim identical(self, Decoder.new(old @tally.min_votes, old @joiner.speck_width))
 
   spec runs = @ring.runs
   prove every p: Position {
@@ -200,7 +198,7 @@ pub fn Decoder.end_parcel_with_report(edit self) -> Report {
 
   @ring.flush(edit @tally)
   report = reports.report_on(@tally)
-  self = Decoder.new(@tally.min_votes)
+  self = Decoder.new(@tally.min_votes, @joiner.speck_width)
   report
 }
 

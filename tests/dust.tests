@@ -1,0 +1,121 @@
+// Specks of dust, as a caller sees them. A module is 20 units, `min_votes` is 2, and the speck
+// width is 4 unless it's given.
+
+import stitcher { Decoder, Label, Shade, draw }
+import ../demo/conveyor { sweep }
+
+fn a() -> Label { Label.parse("PKG-0042-ZQ7X") }
+fn b() -> Label { Label.parse("1Z999AN101234") }
+
+fn clean(label: Label) -> List<u32> { draw(label).map(modules => modules * 20) }
+
+// Every run has a speck of 4 in its middle.
+fn dusty(label: Label) -> List<u32> {
+  clean(label).flat_map(width => [width / 2 - 2, 4, width / 2 - 2])
+}
+
+// A, with these runs in place of its 25th, which is a bar of 60.
+fn a_with(runs: [u32]) -> List<u32> { clean(a())[..24] + runs + clean(a())[25..] }
+
+fn read_twice(runs: [u32], speck_width: u32 = 4) -> Text {
+  var decoder = Decoder.new(speck_width: speck_width)
+  sweep(edit decoder, runs, 2)
+  "{decoder.end_parcel()}"
+}
+
+test "a dusty label is read if the speck width covers its specks" {
+  var decoder = Decoder.new(speck_width: 4)
+  sweep(edit decoder, dusty(a()), 2)
+  report = decoder.end_parcel_with_report()
+  expect report.outcome == :label(a())
+  expect report.reading() == "PKG-0042-ZQ7X6D"
+  expect report.weakest_count == 2
+  expect read_twice(dusty(a()), 3) == "no barcode"
+
+  var by_default = Decoder.new()
+  sweep(edit by_default, dusty(a()), 2)
+  expect by_default.end_parcel() == :no_barcode
+}
+
+test "dusty runs may be divided among calls in any way" {
+  runs = dusty(a())
+  var decoder = Decoder.new(speck_width: 4)
+  for at, width in runs {
+    decoder.push(if at % 2 == 0 { Shade.dark } else { Shade.light }, width)
+  }
+
+  decoder.end_sweep()
+  for pair in runs.chunks(2) { decoder.push_all(:dark, pair) }
+  decoder.end_sweep()
+  sweep(edit decoder, runs, 1)
+  report = decoder.end_parcel_with_report()
+  expect report.outcome == :label(a())
+  expect report.weakest_count == 3
+}
+
+test "a run may have several specks" {
+  expect read_twice(a_with([18, 4, 16, 2, 20])) == "PKG-0042-ZQ7X"
+  expect read_twice(a_with([18, 4, 16, 2, 20]), 0) == "incomplete ...?..........."
+  expect read_twice(a_with([5] + List.filled(49, u32(1)) + [6])) == "PKG-0042-ZQ7X"
+}
+
+test "nothing is joined across a glitch or the end of a sweep" {
+  expect read_twice(a_with([30, 0, 30])) == "incomplete ...?..........."
+
+  is_ended = each(false, true)
+  var decoder = Decoder.new(speck_width: 4)
+  for _ in 0..2 {
+    decoder.push_all(:dark, clean(a())[..24] + if is_ended { [28, 4] } else { [u32(30)][..] })
+    if is_ended { decoder.end_sweep() }
+    sweep(edit decoder, [u32(30)] + clean(a())[25..], 1)
+  }
+
+  expect "{decoder.end_parcel()}" == "incomplete ...?..........."
+}
+
+test "a dusty second label is a conflict" {
+  (speck_width, expected) = each((u32(4), "conflict"), (u32(0), "PKG-0042-ZQ7X"))
+  var decoder = Decoder.new(speck_width: speck_width)
+  sweep(edit decoder, clean(a()), 2)
+  sweep(edit decoder, dusty(b()), 2)
+  expect "{decoder.end_parcel()}" == expected
+}
+
+test "the speck width lasts from parcel to parcel" {
+  var decoder = Decoder.new(speck_width: 4)
+  sweep(edit decoder, dusty(a()), 2)
+  expect decoder.end_parcel() == :label(a())
+  sweep(edit decoder, dusty(b()), 2)
+  expect decoder.end_parcel_with_report().outcome == :label(b())
+  sweep(edit decoder, dusty(a()), 2)
+  expect decoder.end_parcel() == :label(a())
+}
+
+test "a parcel's last run is joined though its sweep wasn't ended" {
+  var decoder = Decoder.new(1, 4)
+  decoder.push_all(:dark, dusty(a())[..3 * 108])
+  expect decoder.end_parcel() == :label(a())
+}
+
+// A's last 31 runs, with these in place of the end guard's widest bar.
+fn huge(scale: u32, bar: [u32]) -> List<u32> {
+  runs = draw(a())
+  runs[78..104].map(width => width * scale) + bar + runs[105..].map(width => width * scale)
+}
+
+test "a joined run that's too wide is a glitch" {
+  expect read_twice(huge(800_000_000, [2_399_999_998, 4, 2_399_999_998])) == "no barcode"
+
+  // The widest run is 4,294,967,295.
+  half: u32 = 2_147_483_646
+  expect read_twice(huge(715_827_882, [half, 3, half])) == "incomplete ???????????...."
+  expect read_twice(huge(715_827_882, [half, 4, half])) == "no barcode"
+
+  // What's joined to it after that doesn't start a new run.
+  expect read_twice(huge(715_827_882, [half, 4, half, 4, half, 3, half])) == "no barcode"
+}
+
+test "at the widest speck width, everything is a speck" {
+  expect read_twice(clean(a()), 0xffff_ffff) == "no barcode"
+  expect read_twice(List.filled(1000, u32(0xffff_ffff)), 0xffff_ffff) == "no barcode"
+}
