@@ -19,6 +19,9 @@ fn votes_of(widths: [u32], starts_dark: Bool) -> Votes {
   votes
 }
 
+// What a ring has stored, if it hasn't yet wrapped around. This is for specks.tests.
+pub fn stored(ring: Ring) -> List<u32> { copy ring.widths[..ring.next] }
+
 // For each position, the number of votes for the right character, or x if there's a wrong vote.
 fn summary(votes: Votes) -> Text {
   var text = ""

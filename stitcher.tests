@@ -100,8 +100,8 @@ test "any label is read at any scale, in either direction" (
   expect decoder.end_parcel() == :label(label)
 }
 
-fn votes_for(first_shade: Shade, widths: [u32]) -> Votes {
-  var decoder = Decoder.new()
+fn votes_for(first_shade: Shade, widths: [u32], speck_width: u32 = 0) -> Votes {
+  var decoder = Decoder.new(speck_width: speck_width)
   decoder.push_all(first_shade, widths)
   decoder.ring.flush(edit decoder.tally)
   decoder.tally
@@ -158,8 +158,8 @@ fn alternating(widths: [u32]) -> List<Event> {
 
 // Makes the decoder's own calls, and returns its table. It gives `push_all` up to `batch` runs at a
 // time, or uses `push` if that's 0.
-fn decoder_counts(events: [Event], batch: Int) -> plain.Counts {
-  var decoder = Decoder.new(), first_shade = Shade.dark, waiting = List<u32>()
+fn decoder_counts(events: [Event], batch: Int, speck_width: u32 = 0) -> plain.Counts {
+  var decoder = Decoder.new(2, speck_width), first_shade = Shade.dark, waiting = List<u32>()
   for at, event in events {
     match event {
       :end_sweep => decoder.end_sweep()
@@ -266,4 +266,69 @@ test "the decoder votes as the plain reader does on broken sweeps" (seed: u32, b
   expected = plain.counts(events)
   expect decoder_counts(events, 0) == expected
   expect decoder_counts(events, Int(batch)) == expected
+}
+
+// A label at 20 units to a module, with specks of up to 8 anywhere: at its ends, at its bars' edges
+// and next to each other. They're wide enough that votes depend on which run gets them.
+fn speckled(edit rng: random.Rng) -> List<u32> {
+  var runs = draw(random_label(edit rng)).map(width => width * 20)
+  for _ in 0..rng.below(30) {
+    at = rng.below(runs.size)
+    speck = u32(1 + rng.below(8))
+    if runs[at] < speck + 2 { continue }
+    before = u32(1 + rng.below(runs[at] - speck - 1))
+    runs = runs[..at] + [before, speck, runs[at] - before - speck] + runs[at + 1..]
+  }
+
+  runs
+}
+
+test "a speckled sweep gives the same votes backward, and at another scale" (seed: u32) {
+  var rng = random.new(seed)
+  runs = speckled(edit rng)
+  scale = u32(1 + rng.below(1_000_000))
+  expected = votes_for(:dark, runs, 8).counts
+  expect votes_for(:dark, runs.reversed(), 8).counts == expected
+  expect votes_for(:dark, runs.map(width => width * scale), 8 * scale).counts == expected
+}
+
+test "the decoder votes as the plain reader does on speckled sweeps" (seed: u32, batch: u8) {
+  var rng = random.new(seed), events = List<Event>()
+  for _ in 0..3 {
+    sweep = alternating(speckled(edit rng))
+    events.extend(sweep[rng.below(8)..sweep.size - rng.below(8)])
+    if rng.chance(0.8) { events.push(:end_sweep) }
+  }
+
+  for _ in 0..rng.below(6) {
+    events.insert(rng.below(events.size), :run(Shade.all[rng.below(2)], u32(rng.below(12))))
+  }
+
+  expected = plain.counts(events, 8)
+  expect decoder_counts(events, 0, 8) == expected
+  expect decoder_counts(events, Int(batch), 8) == expected
+}
+
+test "specks that leave wide parts don't change a parcel's report" (seed: u32) {
+  var rng = random.new(seed), dusty = Decoder.new(2, 4), clean = Decoder.new()
+  sticker = conveyor.battered(conveyor.random_label(edit rng), edit rng)
+  for sweep in sticker.sweeps(edit rng) {
+    runs = sweep.map(width => width * 5)  // So no run is a speck to begin with.
+    conveyor.sweep(edit clean, runs, 1)
+    conveyor.sweep(edit dusty, runs.flat_map(width => split_by_specks(width, edit rng)), 1)
+  }
+
+  expect dusty.end_parcel_with_report() == clean.end_parcel_with_report()
+}
+
+// Parts of at least 5, with specks of at most 4 between them.
+fn split_by_specks(width: u32, edit rng: random.Rng) -> List<u32> {
+  var parts = List<u32>(), left = width
+  while left >= 14 and rng.chance(0.5) {
+    (part, speck) = (u32(5 + rng.below(left - 13)), u32(1 + rng.below(4)))
+    parts.extend([part, speck])
+    left -= part + speck
+  }
+
+  parts + [left]
 }

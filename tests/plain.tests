@@ -102,9 +102,35 @@ fn stretches(events: [Event]) -> List<List<(Shade, u32)>> {
   found
 }
 
-pub fn counts(events: [Event]) -> Counts {
+// Joins a stretch's runs across its specks. One that comes out too wide is replaced by a glitch.
+fn without_specks(stretch: [(Shade, u32)], speck_width: u32) -> List<Event> {
+  wide = List.filled_by(stretch.size, at => at).filter(at => stretch[at].1 > speck_width)
+  wide.chunks_by(at => stretch[at].0).map(parts => {
+    (first, last) = (parts[0], parts[parts.size - 1])
+    shade = stretch[first].0
+    var width = stretch[first..last + 1].sum(run => Int(run.1))
+
+    // It also gets the specks of the other shade that lie just outside it.
+    for (edge, step) in [(first, -1), (last, 1)] {
+      var at = edge + step
+      while stretch.get(at) is some(run) and run.1 <= speck_width {
+        if run.0 != shade { width += run.1 }
+        at += step
+      }
+    }
+
+    Event.run(shade, if width > 4_294_967_295 { 0 } else { u32(width) })
+  })
+}
+
+// The unbroken stretches of runs, as joined.
+pub fn joined(events: [Event], speck_width: u32) -> List<List<(Shade, u32)>> {
+  stretches(events).flat_map(stretch => stretches(without_specks(stretch, speck_width)))
+}
+
+pub fn counts(events: [Event], speck_width: u32 = 0) -> Counts {
   var table = [[u16(0); 37]; 15]
-  for stretch in stretches(events) {
+  for stretch in joined(events, speck_width) {
     for runs in [stretch, stretch.reversed()] {
       for first, (shade, _) in runs.first_items(6) {
         if shade == :light { continue }
