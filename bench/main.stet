@@ -9,8 +9,8 @@ const runs_to_time = 100_000_000
 type Parcel = List<List<u32>>
 
 // Sends the parcels past the decoder again and again.
-fn time(name: Str, parcels: [Parcel]) {
-  var decoder = Decoder.new(), runs = 0, seen = 0, labels = 0
+fn time(name: Str, parcels: [Parcel], speck_width: u32 = 0) {
+  var decoder = Decoder.new(2, speck_width), runs = 0, seen = 0, labels = 0
   start = Clock.monotonic()
   while runs < runs_to_time {
     for sweeps in parcels {
@@ -31,4 +31,5 @@ fn main() {
   time("battered", labels.map(label => conveyor.battered(label, edit rng).sweeps(edit rng)))
   time("straight", labels.map(label => Sticker { label }.sweeps(edit rng)))
   time("noise", [[List.filled_by(4_000_000, _ => u32(1 + rng.below(100)))]])
+  time("dusty", labels.map(label => Sticker { label, dust: 1.0 / 25.0 }.sweeps(edit rng)), 5)
 }

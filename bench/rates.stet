@@ -5,8 +5,14 @@ import stitcher { Decoder, Label, MinVotes, Outcome, draw }
 import ../demo/conveyor { Sticker, random_label, sweep }
 
 // Counts the outcomes of some parcels. `scan` shows one to the decoder, and is given its label.
-fn measure(name: Str, parcels: Int, min_votes: MinVotes, scan: fn(edit Decoder, Label, edit Rng)) {
-  var rng = random.new(1), decoder = Decoder.new(min_votes), kinds = Map<Text, Int>()
+fn measure(
+  name: Str,
+  parcels: Int,
+  min_votes: MinVotes,
+  scan: fn(edit Decoder, Label, edit Rng),
+  speck_width: u32 = 0,
+) {
+  var rng = random.new(1), decoder = Decoder.new(min_votes, speck_width), kinds = Map<Text, Int>()
   for _ in 0..parcels {
     label = random_label(edit rng)
     scan(edit decoder, label, edit rng)
@@ -25,7 +31,17 @@ fn kind(outcome: Outcome, printed: Label) -> Text {
   }
 }
 
+// A battered label, at 20 units to a module, with a speck in every 25 modules.
+fn scan_dusty(edit decoder: Decoder, label: Label, edit rng: Rng) {
+  sticker = Sticker { ..conveyor.battered(label, edit rng), ticks: 20.0, dust: 1.0 / 25.0 }
+  conveyor.scan(edit decoder, sticker.sweeps(edit rng))
+}
+
 fn main() {
+  for speck_width in [u32(0), 5, 10, 15] {
+    measure("dust, speck width {speck_width}", 10_000, 2, scan_dusty, speck_width)
+  }
+
   measure("a fold of up to 36 modules", 10_000_000, 2, (edit decoder, label, edit rng) => {
     hidden = 1 + rng.below(36)
     from = rng.below(218 - hidden)

@@ -19,6 +19,7 @@ pub data Sticker {
   jitter: F64 = 0.05,  // The standard deviation of each edge's position.
   ticks: F64 = 20.0,   // The scanner's units of width in one module.
   pitch: F64 = 2.0,    // How far the label moves between sweeps.
+  dust: F64 = 0.0,     // How many specks there are in a module, on average.
 }
 
 // The sweeps of a beam that goes back and forth as the label passes. Each starts with a dark run.
@@ -99,7 +100,23 @@ fn Sticker.measure(self, edges: [F64], offset: F64, edit rng: Rng) -> List<u32> 
   }
 
   times.sort()  // Jitter can swap two edges that are close together.
+  if @dust > 0.0 { @add_specks(edit times, edit rng) }
   List.filled_by(times.size - 1, at => u32(times[at + 1] - times[at]))
+}
+
+// Each speck swaps the shades over up to a fifth of a module, anywhere between the first edge and
+// the last.
+fn Sticker.add_specks(self, edit times: List<Int>, edit rng: Rng) {
+  widest = (@ticks / 5.0).to_int() else panic("a sticker's numbers are finite")
+  for time in times[0] + 1..times[times.size - 1] - widest {
+    if not rng.chance(@dust / @ticks) { continue }
+    for edge in [time, time + 1 + rng.below(widest)] {
+      // Two edges in the same place cancel out.
+      if times.find(edge) is some(at) { _ = times.remove(at) } else { times.push(edge) }
+    }
+  }
+
+  times.sort()
 }
 
 pub fn random_label(edit rng: Rng) -> Label {

@@ -1,8 +1,12 @@
 import random
 
 // Counts the parcels that are read. A wrong label fails the test at once.
-fn count_read(parcels: Int, sticker_for: fn(Label, edit Rng) -> Sticker) -> Int {
-  var rng = random.new(7), decoder = Decoder.new(), count = 0
+fn count_read(
+  parcels: Int,
+  sticker_for: fn(Label, edit Rng) -> Sticker,
+  speck_width: u32 = 0,
+) -> Int {
+  var rng = random.new(7), decoder = Decoder.new(2, speck_width), count = 0
   for _ in 0..parcels {
     label = random_label(edit rng)
     scan(edit decoder, sticker_for(label, edit rng).sweeps(edit rng))
@@ -32,6 +36,15 @@ test "no single sweep reads a battered label" {
 test "a noisy scanner loses some labels, but reports no wrong one" {
   count = count_read(200, (label, edit rng) => Sticker { ..battered(label, edit rng), jitter: 0.2 })
   expect 80 < count < 200
+}
+
+fn dusty(label: Label, edit rng: Rng) -> Sticker {
+  Sticker { ..battered(label, edit rng), ticks: 20.0, dust: 1.0 / 25.0 }
+}
+
+test "dusty labels are read at a speck width of a quarter of a module, and seldom without one" {
+  expect count_read(100, dusty, 5) == 100
+  expect count_read(100, dusty) < 25
 }
 
 test "two battered labels on a parcel are a conflict" {

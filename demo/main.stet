@@ -1,5 +1,5 @@
-// Sends a few unlucky parcels past a simulated scanner, and prints what's read on each. The last
-// can't be read, and is matched with the day's manifest.
+// Sends a few unlucky parcels past a simulated scanner, and prints what's read on each. A
+// scratched one is matched with the day's manifest, and a dusty one is read with a speck width.
 
 import random
 import stitcher { Decoder, Label }
@@ -39,4 +39,12 @@ fn main() {
   Console.print("  its reading             {report.reading()}")
   Console.print("  its weakest count       {report.weakest_count}")
   Console.print("  among 10,000 labels     {report.match_with(manifest)}")
+
+  // A module is 20 units, so a quarter of one is 5.
+  dusty = Sticker { label, tilt: 15.0, dust: 1.0 / 25.0 }.sweeps(edit rng)
+  var tolerant = Decoder.new(speck_width: 5)
+  conveyor.scan(edit decoder, dusty)
+  conveyor.scan(edit tolerant, dusty)
+  Console.print("dusty                     {decoder.end_parcel()}")
+  Console.print("  at a speck width of 5   {tolerant.end_parcel()}")
 }

@@ -17,6 +17,8 @@ test "the demo prints what README.md shows" {
       its reading             PKG?0042-ZQ7X6D
       its weakest count       14
       among 10,000 labels     matched PKG-0042-ZQ7X
+    dusty                     incomplete ..?.........??.
+      at a speck width of 5   PKG-0042-ZQ7X
 
     """
 }
