@@ -4,8 +4,14 @@
 import stitcher { Decoder, Label }
 
 // The least time that a parcel of these sweeps took for each run, of several tries.
-fn time_for_each_run(label: Label, runs: [u32], sweeps: Int, tries: Int) -> F64 {
-  var decoder = Decoder.new(), best = F64.infinity()
+fn time_for_each_run(
+  label: Label,
+  runs: [u32],
+  sweeps: Int,
+  tries: Int,
+  speck_width: u32 = 0,
+) -> F64 {
+  var decoder = Decoder.new(2, speck_width), best = F64.infinity()
   for _ in 0..tries {
     start = Clock.monotonic()
     for _ in 0..sweeps {
@@ -39,6 +45,14 @@ fn main() -> u8 {
       Log.line("{crossings} sweeps take over 20 times as long for each run")
       return 1
     }
+  }
+
+  // Nor does a speck, when a million have come before it in the same bar. That one is 3 modules.
+  wide = sweep.map(modules => modules * 1_000_000)
+  dusty = wide[..24] + [1_000_000] + List.filled(1_000_001, u32(1)) + [999_999] + wide[25..]
+  if time_for_each_run(label, dusty, 2, 5, speck_width: 4) > limit {
+    Log.line("a million specks in one bar take over 20 times as long for each run")
+    return 1
   }
 
   0
