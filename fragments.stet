@@ -115,6 +115,19 @@ pub fn Ring.newest_shade(self) -> Shade {
 
 // Changes the newest run's width. No bar that has been looked at has a row that reaches so far.
 pub inline fn Ring.set_newest(edit self, width: u32) {
+  proved require @is_in_step() and @runs.size > 0
+
+  claim @is_in_step()
+  claim @runs == (old @runs)[..(old @runs).size - 1] + [width]
+  claim every p: Position {
+    every c: Character {
+      votes_before(@runs, @runs.size - delay, p, c)
+        == votes_before(old @runs, @runs.size - delay, p, c)
+    }
+  } by {
+    reading.later_runs_are_ignored(@runs, old @runs, @runs.size - delay, p, c)
+  }
+
   @widths[@next -% 1] = width
   @runs = proof_only(@runs[..@runs.size - 1] + [width])
 }

@@ -4,6 +4,9 @@
 // So the ring always holds what it should if the sweep were to end now.
 
 import ./fragments { Ring, Shade, followed_by, ready_for, unseen }
+import ./joining { joined, progress }
+import ./reading { one_if }
+import ./symbols { recognize }
 import ./votes { Votes }
 
 const too_wide = 1 << 32
@@ -31,12 +34,36 @@ pub type Joiner {
 
 pub fn Joiner.new(speck_width: u32) -> Joiner { Joiner { speck_width } }
 
+// Whether the ring holds the given runs as joined, and the joiner is ready for more.
+pub spec fn Joiner.has_filled(self, ring: Ring) -> Bool {
+  so_far = progress(@given, @speck_width)
+  is_ready = @is_dark_next == (@given.size % 2 == 0)
+    and @is_open == so_far.is_open
+    and @width == min(so_far.width, too_wide)
+    and @carried == min(so_far.carried, too_wide)
+
+  ring.is_in_step()
+    and ring.runs == joined(@given, @speck_width)
+    and (@speck_width == 0 or is_ready)
+}
+
+// This is 1 if a speck has left the ring a slot behind, which it makes up if a break comes next.
+pub spec fn Joiner.lag(self) -> Int {
+  one_if(@speck_width > 0 and progress(@given, @speck_width).is_odd)
+}
+
 // With a speck width of 0, runs go straight to the ring, which is much faster.
 pub inline fn Joiner.push(edit self, shade: Shade, width: u32, edit ring: Ring, edit votes: Votes) {
+  proved require @has_filled(ring)
+
+  claim @has_filled(ring) and @speck_width == old @speck_width
+  claim if (old ring).has_cast(old votes) { ring.has_cast(votes) }
   claim @given == ready_for(old @given, shade) + [width]
 
   if @speck_width == 0 {
+    proof joining.only_specks_are_joined(@given, 0)
     @given = proof_only(ready_for(@given, shade) + [width])
+    proof joining.only_specks_are_joined(@given, 0)
     ring.push(shade, width, edit votes)
   } else {
     @push_all(shade, [width], edit ring, edit votes)
@@ -44,24 +71,49 @@ pub inline fn Joiner.push(edit self, shade: Shade, width: u32, edit ring: Ring, 
 }
 
 pub fn Joiner.push_all(edit self, first: Shade, widths: [u32], edit ring: Ring, edit votes: Votes) {
+  proved require @has_filled(ring)
+
+  claim @has_filled(ring) and @speck_width == old @speck_width
+  claim if (old ring).has_cast(old votes) { ring.has_cast(votes) }
   claim @given == followed_by(old @given, first, widths)
 
+  claim recognize.calls.size <= 36 * (widths.size + one_if(old @speck_width > 0))
+  claim Votes.add.calls.size <= 30 * (widths.size + one_if(old @speck_width > 0))
+  claim Ring.store.calls.size <= widths.size + 1 + (old self).lag()
+
   if @speck_width == 0 {
+    proof joining.only_specks_are_joined(@given, 0)
     @given = proof_only(followed_by(@given, first, widths))
+    proof joining.only_specks_are_joined(@given, 0)
     ring.push_all(first, widths, edit votes)
   } else if not widths.is_empty() {
     // If a shade comes twice, then a run was lost between them.
     if (first == :dark) != @is_dark_next { @cut(edit ring, edit votes) }
-    for width in widths { @add(width, edit ring, edit votes) }
+    for done, width in widths {
+      invariant @has_filled(ring) and @speck_width == old @speck_width
+      invariant if (old ring).has_cast(old votes) { ring.has_cast(votes) }
+      invariant @given == ready_for(old @given, first) + widths[..done]
+      invariant recognize.calls.size <= 36 * (done + 1)
+      invariant Votes.add.calls.size <= 30 * (done + 1)
+      invariant Ring.store.calls.size + @lag() <= done + 1 + (old self).lag()
+
+      @add(width, edit ring, edit votes)
+    }
   }
 }
 
 // Keeps the runs that follow from joining those that came before.
 pub fn Joiner.cut(edit self, edit ring: Ring, edit votes: Votes) {
+  proved require @has_filled(ring)
+
+  claim @has_filled(ring) and @speck_width == old @speck_width
+  claim if (old ring).has_cast(old votes) { ring.has_cast(votes) }
   claim @given == old @given + [0]
 
   if @speck_width == 0 {
+    proof joining.only_specks_are_joined(@given, 0)
     @given = proof_only(@given + [0])
+    proof joining.only_specks_are_joined(@given, 0)
     ring.cut(edit votes)
   } else {
     @add(unseen, edit ring, edit votes)
@@ -70,6 +122,16 @@ pub fn Joiner.cut(edit self, edit ring: Ring, edit votes: Votes) {
 
 // Takes a run of the shade that's due.
 inline fn Joiner.add(edit self, width: u32, edit ring: Ring, edit votes: Votes) {
+  proved require @has_filled(ring) and @speck_width > 0
+
+  claim @has_filled(ring) and @speck_width == old @speck_width
+  claim if (old ring).has_cast(old votes) { ring.has_cast(votes) }
+  claim @given == old @given + [width]
+
+  claim recognize.calls.size <= 36
+  claim Votes.add.calls.size <= 30
+  claim Ring.store.calls.size + @lag() <= 1 + (old self).lag()
+
   shade = if @is_dark_next { Shade.dark } else { Shade.light }
   is_same_shade = shade == ring.newest_shade()
   @is_dark_next = not @is_dark_next

@@ -4,8 +4,9 @@
 pub module
 
 import ./fragments { Ring, ready_for }
+import ./joining { joined }
 import ./labels { Character, Characters }
-import ./reading { times_read, times_shown }
+import ./reading { one_if, times_read, times_shown }
 import ./reports
 import ./specks { Joiner }
 import ./symbols
@@ -22,7 +23,9 @@ pub type Match = reports.Match
 
 // Reads one scanner's stream, a parcel at a time. It's about 2 KB, and owns no other memory.
 pub type Decoder { joiner: Joiner, ring: Ring, tally: Votes }
-  claim @ring.is_in_step() and @ring.has_cast(@tally)
+  claim @joiner.has_filled(@ring) and @ring.has_cast(@tally)
+  // So it makes no difference how the runs were divided among calls.
+  claim @ring.runs == joined(@joiner.given, @joiner.speck_width)
   claim every pub method { @tally.min_votes == old @tally.min_votes }
   claim every pub method { @joiner.speck_width == old @joiner.speck_width }
 
@@ -46,9 +49,9 @@ pub fn Decoder.push(edit self, shade: Shade, width: u32) {
   claim @joiner.given == ready_for(old @joiner.given, shade) + [width]
 
   // In each direction, that's one guard, the 8 symbols before it and the 9 after it.
-  claim symbols.recognize.calls.size <= 36
-  claim Votes.add.calls.size <= 30
-  claim Ring.store.calls.size <= 2
+  claim symbols.recognize.calls.size <= 36 * (1 + @extra_steps())
+  claim Votes.add.calls.size <= 30 * (1 + @extra_steps())
+  claim Ring.store.calls.size <= 2 + @extra_steps()
 
   @joiner.push(shade, width, edit @ring, edit @tally)
 }
@@ -65,9 +68,9 @@ pub fn Decoder.push_all(edit self, first: Shade, widths: [u32]) {
       ready_for(old @joiner.given, first) + widths
     }
 
-  claim symbols.recognize.calls.size <= 36 * widths.size
-  claim Votes.add.calls.size <= 30 * widths.size
-  claim Ring.store.calls.size <= widths.size + 1
+  claim symbols.recognize.calls.size <= 36 * (widths.size + @extra_steps())
+  claim Votes.add.calls.size <= 30 * (widths.size + @extra_steps())
+  claim Ring.store.calls.size <= widths.size + 1 + @extra_steps()
 
   @joiner.push_all(first, widths, edit @ring, edit @tally)
 }
@@ -81,7 +84,7 @@ pub fn Decoder.end_sweep(edit self) {
 
   claim symbols.recognize.calls.size <= 36
   claim Votes.add.calls.size <= 30
-  claim Ring.store.calls.size <= 1
+  claim Ring.store.calls.size <= 1 + @extra_steps()
 
   @joiner.cut(edit @ring, edit @tally)
 }
@@ -201,6 +204,9 @@ pub fn Decoder.end_parcel_with_report(edit self) -> Report {
   self = Decoder.new(@tally.min_votes, @joiner.speck_width)
   report
 }
+
+// A speck takes no slot in the ring, so a break just after one may have to fill an extra slot.
+spec fn Decoder.extra_steps(self) -> Int { one_if(@joiner.speck_width > 0) }
 
 // Whether these characters pass both checks, and each was read often enough since the last gap.
 spec fn Decoder.has_read(self, characters: Characters) -> Bool {
