@@ -1,6 +1,12 @@
 // What a parcel's runs are once they're joined across specks, written for claims. None of this is
 // built. Runs are laid out as in reading.stet, so a run's index gives its shade, and 0 is a break.
 
+part proofs/joining
+
+import ./labels { Character }
+import ./reading { times_read }
+import ./votes { Position }
+
 pub spec fn is_speck(width: u32, speck_width: u32) -> Bool { 1 <= width <= speck_width }
 
 // How far the joining has got. Its widths are exact, however large they are.
@@ -69,12 +75,11 @@ pub spec fn joined(runs: [u32], speck_width: u32) -> [u32] {
   progress(runs, speck_width).all()[1..].map(width => or_glitch(width))
 }
 
-// Runs with no specks are left just as they are. At a speck width of 0, that's all runs.
-pub proof fn only_specks_are_joined(runs: [u32], speck_width: u32) {
-  require every run in runs { not is_speck(run, speck_width) }
-
-  claim joined(runs, speck_width) == runs
-  claim not progress(runs, speck_width).is_odd and progress(runs, speck_width).carried == 0
-
-  if runs.size > 0 { only_specks_are_joined(runs[..runs.size - 1], speck_width) }
+// Whether these parts are the whole run, or the run with specks in it that leave wide parts.
+pub spec fn is_split(parts: [u32], run: u32, speck_width: u32) -> Bool {
+  parts.size % 2 == 1
+    and parts.sum() == run
+    and (parts.size == 1 or every at, part in parts {
+      if at % 2 == 0 { part > speck_width } else { is_speck(part, speck_width) }
+    })
 }

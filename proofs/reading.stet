@@ -309,15 +309,22 @@ pub proof fn direction_is_ignored(runs: [u32], p: Position, c: Character) {
   claim times_read(padded.reversed(), p, c) == times_read(runs, p, c)
 
   mirrored(padded, p, c)
+  breaks_add_nothing(runs, padded, p, c)
+}
+
+// Breaks after the last run change nothing.
+pub proof fn breaks_add_nothing(runs: [u32], padded: [u32], p: Position, c: Character) {
+  require padded.size >= runs.size, every at, width in padded { width == run_at(runs, at) }
+
+  claim times_read(padded, p, c) == times_read(runs, p, c)
+
   each_crossing_votes_once(runs, p, c)
   each_crossing_votes_once(padded, p, c)
-  later_runs_are_ignored(runs, padded, runs.size, p, c)
-
-  // The break itself starts no guard.
-  needs_a_bar(padded, runs.size, 1, 1)
-  needs_a_bar(padded, runs.size, 1, -1)
-  needs_a_bar(padded, runs.size, -1, 1)
-  needs_a_bar(padded, runs.size, -1, -1)
+  later_runs_are_ignored(runs, padded, padded.size, p, c)
+  no_votes_between(runs, runs.size, padded.size, 1, 1, p, c)
+  no_votes_between(runs, runs.size, padded.size, 1, -1, p, c)
+  no_votes_between(runs, runs.size, padded.size, -1, 1, p, c)
+  no_votes_between(runs, runs.size, padded.size, -1, -1, p, c)
 }
 
 proof fn mirrored(runs: [u32], p: Position, c: Character) {
