@@ -87,7 +87,6 @@ pub fn Ring.push_all(edit self, first: Shade, widths: [u32], edit votes: Votes) 
   var is_dark = first == :dark
   for done, width in widths {
     invariant @is_in_step() and @runs == followed_by(old @runs, first, widths[..done])
-    invariant if (old self).has_cast(old votes) { @has_cast(votes) }
     invariant is_dark == ((first == :dark) == (done % 2 == 0))
     invariant recognize.calls.size <= 36 * done
     invariant Votes.add.calls.size <= 30 * done

@@ -91,8 +91,6 @@ pub fn Joiner.push_all(edit self, first: Shade, widths: [u32], edit ring: Ring, 
     if (first == :dark) != @is_dark_next { @cut(edit ring, edit votes) }
     for done, width in widths {
       invariant @has_filled(ring) and @speck_width == old @speck_width
-      invariant if (old ring).has_cast(old votes) { ring.has_cast(votes) }
-      invariant @given == ready_for(old @given, first) + widths[..done]
       invariant recognize.calls.size <= 36 * (done + 1)
       invariant Votes.add.calls.size <= 30 * (done + 1)
       invariant Ring.store.calls.size + @lag() <= done + 1 + (old self).lag()

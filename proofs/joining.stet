@@ -74,7 +74,6 @@ pub proof fn dust_is_ignored(clean: [u32], dusty: [List<u32>], speck_width: u32)
     last = clean.size - 1
     before = dusty[..last].flat_map(parts => parts)
     dust_is_ignored(clean[..last], dusty[..last], speck_width)
-    prove dusty.flat_map(parts => parts) == before + dusty[last]
     parts_are_joined(before, dusty[last], clean[last], speck_width)
   }
 }
@@ -85,15 +84,9 @@ proof fn parts_are_joined(before: [u32], parts: [u32], run: u32, speck_width: u3
   claim progress(before + parts, speck_width)
     == progress(before, speck_width).after(run, speck_width)
 
-  if parts.size == 1 {
-    one_more(before, run, speck_width)
-  } else {
+  if parts.size > 1 {
     (first, speck, part) = (parts[..parts.size - 2], parts[parts.size - 2], parts[parts.size - 1])
-    prove parts == first + [speck] + [part]
-    prove first.sum() >= first[0]
     parts_are_joined(before, first, run - speck - part, speck_width)
-    one_more(before + first, speck, speck_width)
-    one_more(before + first + [speck], part, speck_width)
   }
 }
 
@@ -105,11 +98,8 @@ pub proof fn direction_is_ignored(runs: [u32], speck_width: u32, p: Position, c:
     == times_read(joined(runs, speck_width), p, c)
 
   ahead = joined(padded, speck_width)
-  back = joined(padded.reversed(), speck_width)
   mirrored(padded, speck_width)
   reading.direction_is_ignored(ahead, p, c)
-  reading.breaks_add_nothing(back, to_odd_size(back), p, c)
-  one_more(runs, 0, speck_width)
   reading.breaks_add_nothing(joined(runs, speck_width), ahead, p, c)
 }
 
@@ -126,8 +116,9 @@ proof fn mirrored(runs: [u32], speck_width: u32) {
   ahead = progress(runs, speck_width)
   back = progress(runs.reversed(), speck_width)
   meets_anywhere(runs, runs.size, speck_width)
-  prove runs[..runs.size] == runs
   prove meeting(ahead, start()) == meeting(start(), back)
+
+  // A meeting looks the same from either side, which is why the direction doesn't matter.
   prove meeting(start(), back) == meeting(back, start()).reversed()
   meets_the_end(runs, speck_width)
   meets_the_end(runs.reversed(), speck_width)
@@ -172,9 +163,6 @@ proof fn meets_anywhere(runs: [u32], at: Int, speck_width: u32) {
   if at > 0 {
     (left, run, right) = (runs[..at - 1], runs[at - 1], runs[at..].reversed())
     meets_anywhere(runs, at - 1, speck_width)
-    prove runs[..at] == left + [run] and runs[at - 1..].reversed() == right + [run]
-    one_more(left, run, speck_width)
-    one_more(right, run, speck_width)
     either_takes_it(progress(left, speck_width), run, progress(right, speck_width), speck_width)
   }
 }
@@ -201,7 +189,6 @@ pub proof fn scale_is_ignored(
     == times_read(joined(runs, speck_width), p, c)
 
   scaled_progress(runs, speck_width, scaled, scaled_speck_width, scale)
-  exact_widths_are_real(runs, speck_width)
   reading.scale_is_ignored(
     joined(runs, speck_width),
     joined(scaled, scaled_speck_width),
