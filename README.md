@@ -1,5 +1,5 @@
 # Torn Barcode Stitcher
-A Stet package that reads a barcode from the light and dark runs of a laser's sweeps, even when the label is so tilted, creased or covered that no sweep crosses all of it. Each piece that touches a guard pattern votes in a small table, and at the gap after a parcel you get one label or the reason why not. It reads in either direction and at any scale, in about 2 KB and with no heap. A parcel that can't be read can often be matched with a list of the labels that you expect.
+A Stet package that reads a barcode from the light and dark runs of a laser's sweeps, even when the label is so tilted, creased or covered that no sweep crosses all of it. Each piece that touches a guard pattern votes in a small table, and at the gap after a parcel you get one label or the reason why not. It reads in either direction and at any scale, in about 2 KB and with no heap, and can read through specks of dust. A parcel that can't be read can often be matched with a list of the labels that you expect.
 
 ## Using it
 Add it with `stet add PATH/TO/THIS/FOLDER local/stitcher`.
@@ -28,7 +28,7 @@ fn main() {
 
 | Call | What it does |
 |-|-|
-| `Decoder.new(min_votes)` | Each character has to be read this many times: 1 to 65,535, and 2 by default. |
+| `Decoder.new(min_votes, speck_width)` | Each character has to be read `min_votes` times: 1 to 65,535, and 2 by default. `speck_width` is any u32, and 0 by default (see below). |
 | `push(shade, width)` | Takes one run, which is `:light` or `:dark`, with a u32 width. |
 | `push_all(first, widths)` | Takes several, whose shades alternate from `first`. |
 | `end_sweep()` | Keeps the next sweep's runs from being taken to continue this one. |
@@ -46,6 +46,22 @@ If several reasons apply to a parcel, its outcome is the first of them.
 | `:conflict` | Two different labels each have enough votes everywhere, and pass both checks. |
 | `:disputed` | At some position, two characters have enough votes and neither leads by 4 to 1. |
 | `:bad_check` | Every position is settled, but either check fails. |
+
+## Dust
+A grain of dust in a space, or a pinhole in a bar, turns one run into three. To read through those, give the decoder a *speck width*, in the same unit as the runs, as in `Decoder.new(speck_width: 5)`. It lasts as long as the decoder. At the default of 0, nothing is a speck.
+
+**Keep the speck width below the narrowest bar or space of the smallest label.** A quarter of a module is a good choice. The decoder can't check this, and takes any real bar or space that's so narrow for a speck.
+
+A run of either shade, from 1 up to the speck width, is a *speck*, and is part of the run that it interrupts. So at a speck width of 4, a bar of 28, a space of 3 and a bar of 29 count as one bar of 60. All the other rules apply to the runs as joined.
+- A width of 0 and a repeated shade are still glitches. Nothing is joined across one, or across the end of a sweep.
+- A joined run that's wider than 4,294,967,295 is a glitch too.
+- Where specks aren't between two runs of one shade, the light ones are part of the bar beside them, and the dark ones are part of the space. If there's no such run, as at the end of a sweep, they're dropped.
+
+This is how many of 10,000 battered labels were read in bench/rates.stet, with a speck of up to a fifth of a module in every 25 modules. None was misread.
+
+| Speck width, in modules | 0 | 1/4 | 1/2 | 3/4 |
+|-|-|-|-|-|
+| Read | 2,195 | 10,000 | 9,770 | 3,455 |
 
 ## Reports and matching
 A report is a value of under 200 bytes with no heap, which you can keep while later parcels pass, and match any number of times.
@@ -142,8 +158,10 @@ The worst stretches take three of the serial's four digits. With the serial at t
       its reading             PKG?0042-ZQ7X6D
       its weakest count       14
       among 10,000 labels     matched PKG-0042-ZQ7X
+    dusty                     incomplete ..?.........??.
+      at a speck width of 5   PKG-0042-ZQ7X
 
-`stet build bench/main.stet -o tmp/bench && tmp/bench` times 300 million runs. They take 3 to 6 ns each on one core. `end_parcel` takes about 1 µs, or 35 µs with two labels, and under 1 ms with votes for everything.
+`stet build bench/main.stet -o tmp/bench && tmp/bench` times 400 million runs. They take 3 to 6 ns each on one core, and about 3 ns more with a speck width. `end_parcel` takes about 1 µs, or 35 µs with two labels, and under 1 ms with votes for everything.
 
 ## The barcode
     start | 7 characters | middle | 6 characters, check, second check | end | closing bar
@@ -153,15 +171,21 @@ Characters are 0-9, A-Z and `-`, which are worth 0 to 36 in that order. The firs
 Each character or guard is three bars and three spaces in 12 modules (symbols.stet has the patterns). It's recognized by the widths of bar-and-space pairs as shares of its own width, so neither scale nor spreading ink matters. Only guards have a bar wider than 3 modules, and none reads the same backward, so a guard tells both the position and the direction of the characters beside it. No blank margin is needed.
 
 ## What's proved
-These hold for any calls to a decoder, with any runs. reading.stet defines when a character is *read*, by the rules for rows in NOTES.md.
+These hold for any calls to a decoder, with any runs and any speck width. joining.stet defines how runs are *joined*, and reading.stet when a character is *read*, by the rules in NOTES.md.
 
-**From runs to votes**
-- After a gap, the decoder is identical to a new one, so nothing is combined across it.
-- The end of a sweep, a width of 0 and a repeated shade each leave a break. Every other run is taken just as it's given, by `push` and `push_all` alike.
+**Joining**
+- The end of a sweep, a width of 0 and a repeated shade each leave a break, and nothing is joined across one.
+- The joined runs depend only on the speck width and on the runs and breaks that were given, by `push` and `push_all` alike. So it makes no difference how runs are divided among calls.
+- If there are no specks, as at a speck width of 0, every run is taken just as it's given.
+- If specks only split runs into parts that are wider than the speck width, the joined runs are what they would be without them, and so is the table that the outcome and the report come from.
+- No joined run is a speck, and together they're no wider than what was given.
+
+**From joined runs to votes**
+- After a gap, the decoder is identical to a new one with the same settings, so nothing is combined across it.
 - Six runs are taken for a symbol exactly when none is 0, and their first four pairs round to its pattern's.
 - A parcel's outcome comes from a table with exactly one vote for each time that a character was read at a position, up to 65,535. The same six runs, read the same way round, never vote twice.
 - Each vote stands for six runs that match the character, and a guard as far from them as it's drawn, with no break between. So each character of a reported label was shown at its position at least `min_votes` times.
-- A parcel's runs give the same votes backward, or with every width multiplied by the same whole number.
+- A parcel's runs give the same votes backward, wherever its specks fall. They also do with every width and the speck width multiplied by the same whole number, if no joined run is then too wide.
 
 **From votes to an outcome**
 
@@ -182,14 +206,15 @@ These are about the table's counts. They don't say that a label, or the two in a
 
 **Work and safety**
 - No stream makes the decoder panic, and every call to it ends. The compiler also checks that no such call allocates.
-- `push` and `end_sweep` look up at most 36 symbols and cast at most 30 votes, and `push_all` at most that for each run. `end_parcel` does at most 30 times that, and at most 759,810 steps of the checks. So does `end_parcel_with_report`.
+- `push` and `end_sweep` look up at most 36 symbols and cast at most 30 votes, and `push_all` at most that for each run. With a speck width, a call of `push` or `push_all` may do one more run's worth. `end_parcel` does at most 30 runs' worth, and at most 759,810 steps of the checks. So does `end_parcel_with_report`.
 - `match_with` ends, never panics or allocates, and makes no more tests of whether a label fits than there are listed labels.
 - `Label.parse` accepts exactly the texts of 13 characters from the alphabet, keeps those characters, and never panics.
 
 ## What's only tested
 - **That a printed label is read.** The proofs take the patterns and the alphabet as given, and say nothing of `draw`, of a label's text, or of which letter a reading shows for a character. Tests pin every pattern, and read drawn labels: every stretch of one in both directions, at random scales, and on simulated parcels.
 - **How well it stands up to noise:** the patterns' tolerance of misplaced edges, that no guard is seen across two symbols, and how rarely other print casts a vote, including barcodes in the style of Code 128. Print that happens to match is a vote like any other.
-- **Time.** The claims count lookups, votes, steps of the checks and tests of a fit, and wouldn't notice a loop that did none of those. So test/long_parcel.stet checks that a run takes at most 20 times as long in a parcel of over 7 million as in a short one. test/long_list.stet checks that 100,000 labels are matched in 5 ms.
+- **How well it reads through specks near an edge.** One that leaves a part no wider than the speck width can move that edge, which counts as noise.
+- **Time.** The claims count lookups, votes, steps of the checks and tests of a fit, and wouldn't notice a loop that did none of those. So test/long_parcel.stet checks that a run takes at most 20 times as long in a parcel of over 7 million as in a short one, and so does a speck in a bar that has a million. test/long_list.stet checks that 100,000 labels are matched in 5 ms.
 - Which reason `Label.parse` gives for a bad text, and how an outcome or a match is printed.
 
-The decoder's calls are also compared with a plain reader that shares only the patterns with them, in case the claims share a mistake with the code. Reports and matches are compared with a plain version too. The package has never been tried on a real scanner.
+The decoder's calls are also compared, with and without specks, with a plain reader that shares only the patterns with them, in case the claims share a mistake with the code. Reports and matches are compared with a plain version too. The package has never been tried on a real scanner.

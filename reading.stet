@@ -1,7 +1,8 @@
 // What a parcel's runs say, written for claims. None of this is built.
 //
-// `runs` is all that came since the last gap, with the dark runs at even indexes. It has a 0
-// wherever the stream broke. A `sweep` is 1 if the label runs the same way, or -1 if it's backward.
+// `runs` is all that came since the last gap, joined as joining.stet says, with the dark runs at
+// even indexes. It has a 0 wherever the stream broke. A `sweep` is 1 if the label runs the same
+// way, or -1 if it's backward.
 
 part proofs/reading
 

@@ -2,6 +2,9 @@
 //
 // No run is held back. It goes into the ring at once, and is widened there as more of it arrives.
 // So the ring always holds what it should if the sweep were to end now.
+//
+// Specks between two runs of one shade all go into the joined run. Anywhere else, a speck goes to
+// the neighbor of the other shade, if there is one. That's the same in either direction.
 
 import ./fragments { Ring, Shade, followed_by, ready_for, unseen }
 import ./joining { joined, progress }
@@ -21,11 +24,10 @@ pub type Joiner {
   // Whether the ring's newest slot holds a run that can still grow, and not a break.
   is_open: Bool = false,
 
-  // That run's width so far. After a break, it's the specks for the next run of that slot's shade.
+  // That slot's width, with the specks of the other shade that have come since.
   width: Total = 0,
 
-  // The specks since then that have that slot's own shade. They're part of the next run, unless it
-  // takes `width` after a break.
+  // The specks of that slot's own shade that have come since. They wait for the next run.
   carried: Total = 0,
 
   // All the runs as they were given, laid out like the ring's. Only proofs keep them.
