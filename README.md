@@ -171,38 +171,40 @@ Characters are 0-9, A-Z and `-`, which are worth 0 to 36 in that order. The firs
 Each character or guard is three bars and three spaces in 12 modules (symbols.stet has the patterns). It's recognized by the widths of bar-and-space pairs as shares of its own width, so neither scale nor spreading ink matters. Only guards have a bar wider than 3 modules, and none reads the same backward, so a guard tells both the position and the direction of the characters beside it. No blank margin is needed.
 
 ## What's proved
-These hold for any calls to a decoder, with any runs and any speck width. joining.stet defines how runs are *joined*, and reading.stet when a character is *read*, by the rules in NOTES.md.
+These hold for any calls to a decoder, with any runs and any speck width. Runs are *joined* across specks as joining.stet defines, and characters are *read* from the joined runs as reading.stet defines. Each time that one is read, it gets a vote in the parcel's *table*.
+
+The proofs are about what the runs show, which may not be what's printed on the parcel. A fold, a scratch or other print can look like a character or a guard (see Limits, and REVIEWS.md).
 
 **Joining**
-- The end of a sweep, a width of 0 and a repeated shade each leave a break, and nothing is joined across one.
+- Nothing is joined across a *break*, which is the end of a sweep, a width of 0 or a repeated shade.
 - The joined runs depend only on the speck width and on the runs and breaks that were given, by `push` and `push_all` alike. So it makes no difference how runs are divided among calls.
 - If there are no specks, as at a speck width of 0, every run is taken just as it's given.
-- If specks only split runs into parts that are wider than the speck width, the joined runs are what they would be without them, and so is the table that the outcome and the report come from.
+- If specks only split runs into parts that are wider than the speck width, the joined runs are what they would be without the specks. So are the votes, the outcome and the report.
 - No joined run is a speck, and together they're no wider than what was given.
 
 **From joined runs to votes**
 - After a gap, the decoder is identical to a new one with the same settings, so nothing is combined across it.
-- Six runs are taken for a symbol exactly when none is 0, and their first four pairs round to its pattern's.
+- Six runs match a symbol, which is a character or a guard, exactly when none is 0 and the first four pairs of neighbors are as wide as in its pattern, to the nearest module. That alone isn't enough for a vote.
 - A parcel's outcome comes from a table with exactly one vote for each time that a character was read at a position, up to 65,535. The same six runs, read the same way round, never vote twice.
 - Each vote stands for six runs that match the character, and a guard as far from them as it's drawn, with no break between. So each character of a reported label was shown at its position at least `min_votes` times.
-- A parcel's runs give the same votes backward, wherever its specks fall. They also do with every width and the speck width multiplied by the same whole number, if no joined run is then too wide.
+- A parcel's runs give the same votes in reverse order, wherever its specks fall.
+- They give the same votes if every width and the speck width are multiplied by one whole number, so long as no joined run is then too wide.
 
 **From votes to an outcome**
-
-These are about the table's counts. They don't say that a label, or the two in a conflict, is printed on the parcel.
 - A label is reported only if each of its characters has enough votes and leads by 4 to 1 any rival that has enough, and both checks pass. If that's all so and there's no conflict, it is reported.
-- The outcome is a conflict exactly when two different labels that pass both checks each have enough votes everywhere. If one label does, no other is reported, and it's reported itself if no other character has enough.
+- The outcome is a conflict exactly when two different labels that pass both checks each have enough votes everywhere.
+- If just one such label has enough votes everywhere, no other is reported. It's sure to be reported if none of its characters has a rival with enough votes.
 - The other reasons are given just as the table of outcomes says, and `:incomplete` names exactly the positions that lack votes.
 
 **Misreads**
 - Two different labels differ in at least three of their 15 characters.
-- If wrong characters are read `min_votes` times at no more than two positions, the outcome is never another label, or a conflict.
+- If wrong characters are read `min_votes` times at no more than two positions, the outcome is never another label, or a conflict. This doesn't cover a match, which one wrong character can mislead.
 
 **Reports and matches**
 - A report is made from the same table as `end_parcel`'s outcome, which has only that parcel's votes. Its outcome is the same, and the decoder is left identical to a new one. A report holds no link to the decoder, and matching only reads it.
 - The reading and the weakest count are just as they're described above.
-- Every answer is the first in its table that applies. So a matched label is on the list, has every settled character, and is the only listed label that fits.
-- With at most two positions unsettled and no wrong character settled, no answer names another label than the parcel's own, even if its own isn't listed.
+- `match_with` gives the first of its answers that applies, in the order shown above. So a matched label is on the list, has every settled character, and is the only listed label that fits.
+- With at most two positions unsettled and no wrong character settled, no answer names another label than the parcel's own, even if its own isn't listed. But a report can't tell you whether a settled character is wrong.
 
 **Work and safety**
 - No stream makes the decoder panic, and every call to it ends. The compiler also checks that no such call allocates.
@@ -212,6 +214,7 @@ These are about the table's counts. They don't say that a label, or the two in a
 
 ## What's only tested
 - **That a printed label is read.** The proofs take the patterns and the alphabet as given, and say nothing of `draw`, of a label's text, or of which letter a reading shows for a character. Tests pin every pattern, and read drawn labels: every stretch of one in both directions, at random scales, and on simulated parcels.
+- **That joining.stet and reading.stet say what this page and NOTES.md do,** beyond the rules above. That includes which run gets a speck at an edge, that a joined run that's too wide is a glitch, and which rows of characters are trusted to vote.
 - **How well it stands up to noise:** the patterns' tolerance of misplaced edges, that no guard is seen across two symbols, and how rarely other print casts a vote, including barcodes in the style of Code 128. Print that happens to match is a vote like any other.
 - **How well it reads through specks near an edge.** One that leaves a part no wider than the speck width can move that edge, which counts as noise.
 - **Time.** The claims count lookups, votes, steps of the checks and tests of a fit, and wouldn't notice a loop that did none of those. So test/long_parcel.stet checks that a run takes at most 20 times as long in a parcel of over 7 million as in a short one, and so does a speck in a bar that has a million. test/long_list.stet checks that 100,000 labels are matched in 5 ms.
