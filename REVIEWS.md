@@ -22,3 +22,24 @@ These are worst first. A is PKG-0042-ZQ7X, and B is 1Z999AN101234. Runs are as d
 7. **One label with a scratch on its middle guard can be a conflict.** Draw PKG-1328-ZQ7X at 4 units to a module, with 11 and 1 in place of its 52nd and 53rd runs, which are 4 and 8. Every character is whole, but the guard now reads backward, and the outcome is `conflict`, even with 50 sweeps and a `min_votes` of 50. With that scratch, 64 of the 10,000 serials were a conflict and 1,816 were disputed. README.md gives only strays on a slow belt as a cause of false conflicts.
 
 Three limits that your tickets have already accepted behave as README.md says: a near serial with three positions unsettled, part of a second label, and a count that has stopped.
+
+## 2027-01-07, a second look
+**No bug found.** I looked where the review above didn't. Its seven gaps stand, and here are four more.
+
+### What I tried
+- The demo, bench/rates.stet and bench/matching.stet print what README.md quotes. At a speck width of 0, `push` and `push_all` are within 0.3 ns a run of their time before the ticket on dust, or faster. The slowest stream that I found there, of nothing but guards, takes 8 ns a run.
+- 90,000 parcels with a second code in the style of PDF417, QR, Code 39, ITF, EAN or Code 128. Six were disputed, all beside Code 128, and the rest were read.
+- 810,000 labels that were battered, tilted by up to 36 degrees, noisy, or scanned at 1.5 to 4.5 units to a module. Two thirds had repetitive texts, such as 0000000000001 and 0101010101010. None was misread, matched with another or a conflict.
+- Dust that's in the same place on every sweep, where the demo's moves. Of 2.7 million such labels at the advised speck width, none was misread or matched with another. Nor was any of 9 million with one scratch, and the serial at either end of the text.
+- Two scratches, a fold on a tilted label, a label stuck over another, and fading print. See below.
+- A gap after each run of a dusty label, sweeps that are never ended, and a decoder that's copied in the middle of a sweep. All were right. Another project can't build a label by hand, change a report's outcome, or write a setting that's out of range.
+
+### For the owner to decide
+These are worst first. Runs are as drawn, each is swept twice, the settings are the defaults, and the list is 1Z999AN100000 to 1Z999AN109999, unless it says otherwise.
+
+1. **If labels start alike, a scrap of an old one always completes a torn new one.** The first 54 runs of 1Z999AN101234, and 1Z999AN105678 without its first 48, give `expected 1Z999AN105678`. All of 100,000 such pairs gave the second label, since the serial and both checks are in the right half. The runs are just those of one torn label, so no decoder could tell. But README.md gives only 1 in 1,369 for halves, and a reader would take that for their risk. Should it advise putting part of the serial in each half? For PKG-####-ZQ7X, 197 pairs in 100,000 gave another label than the first.
+2. **Two specks or two thin scratches can match a parcel with another, even though its own label is listed.** Draw 1Z999AN101671 at 20 units to a module, with 21, 4, 35 in place of its 90th run, and 17, 2, 1 in place of its 102nd. It reads `1Z999AN101674??`, and is `matched 1Z999AN101674`, even with 50 sweeps and a `min_votes` of 50. So a speck can change a character, and not only lose it. That happened to 5 of 300,000 labels with two specks, and 40 of a million with two scratches close together. At a speck width of 5 the example is read rightly, and at a `max_unsettled` of 1 it's `too little`. Should README.md tell anyone who matches to set a speck width?
+3. **A fold gives a wrong match about four times as often when the serial ends the text.** A million folds gave 635, against 168 for PKG-####-ZQ7X. For example, 1Z999AN105416 with modules 153 up to 174 hidden is `matched 1Z999AN105344`. This adds to the first question of the review above, on the default of 2.
+4. **With a speck width, the weakest count gives little warning of a fading printer.** I thinned the bars of 2,000 straight labels on the demo's scanner, at the advised speck width. With bars half a module too thin, the count still averaged 19.7 of 20. At 0.6 it was 15.7, and 3 labels were lost. At 0.7, 85% were lost. With no speck width, it fell to 11.5 with none lost. README.md says that it shows fading before reads fail. Should it say how small a drop to act on?
+
+README.md's "about 1 time in 10", for one whole label and half of another being a conflict, is for random texts. It was 1 in 2 for this list, and 1 in 500 for PKG-####-ZQ7X. In those trials, and with a label stuck over another, no parcel got a wrong label. A fold on a tilted label gave wrong matches about as often as on a straight one.
