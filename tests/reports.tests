@@ -3,7 +3,7 @@
 
 import random
 import stitcher { Decoder, Label, MinVotes, Report, draw }
-import ../demo/conveyor { sweep }
+import ../demo/conveyor { folded, serial_labels, sweep }
 
 fn a() -> Label { Label.parse("PKG-0042-ZQ7X") }
 fn b() -> Label { Label.parse("1Z999AN101234") }
@@ -149,4 +149,29 @@ test "a report has the outcome that end_parcel gives, whatever came before" (see
     expect report == report_on(parts)
     _ = report.match_with([a(), b(), c()], 7)
   }
+}
+
+fn list_p() -> List<Label> { serial_labels("PKG-####-ZQ7X", 10_000) }
+fn list_z() -> List<Label> { serial_labels("1Z999AN10####", 10_000) }
+
+test "a fold doesn't match a parcel with its neighbor" {
+  (own, neighbor) = (Label.parse("PKG-4037-ZQ7X"), Label.parse("PKG-3317-ZQ7X"))
+  report = report_on([(folded(own, 68, 88), 2)])
+  expect report.reading() == "PKG-3??7-ZQ7XNP"
+  expect "{report.match_with(list_p())}" == "ambiguous"
+  expect report.match_with([own, neighbor]) == :ambiguous
+  expect report.match_with([neighbor, own]) == :ambiguous
+  expect report.match_with([own]) == :unmatched
+  expect report.match_with([neighbor, neighbor]) == :matched(neighbor)
+}
+
+test "nor does a fold, if the serial ends the text" {
+  report = report_on([(folded(Label.parse("1Z999AN105416"), 153, 174), 2)])
+  expect "{report.match_with(list_z())}" == "ambiguous"
+}
+
+test "two specks don't match a parcel with its neighbor" {
+  runs = draw(Label.parse("1Z999AN101671")).map(modules => modules * 20)
+  report = report_on([(runs[..89] + [21, 4, 35] + runs[90..101] + [17, 2, 1] + runs[102..], 2)])
+  expect "{report.match_with(list_z())}" == "ambiguous"
 }
