@@ -164,6 +164,18 @@ pub fn Report.match_with(self, listed: [Label], max_unsettled: MaxUnsettled = 2)
     }
   }
 
+  // Nor is a listed parcel with one wrong character, however many it lacks.
+  claim every table: Votes {
+    every own in listed {
+      if @describes(table) and table.settled_against(own) <= 1 {
+        match result {
+          :expected(label) | :unexpected(label) | :matched(label) => label == own
+          else => true
+        }
+      }
+    }
+  }
+
   if @outcome is :label(label) {
     return if listed.has(label) { :expected(label) } else { :unexpected(label) }
   }

@@ -136,6 +136,11 @@ pub spec fn Votes.settles_only_on(self, label: Label) -> Bool {
   }
 }
 
+// How many of the settled characters this label lacks.
+pub spec fn Votes.settled_against(self, label: Label) -> Int {
+  range_list(0, label_size).count(p => @has_winner_at(p) and not @wins(p, label.characters[p]))
+}
+
 pub fn Votes.outcome(self) -> Outcome {
   claim if result is :label(label) { @is_complete(label.characters) }
   claim (result is :conflict) == @has_conflict()

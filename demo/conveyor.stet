@@ -142,7 +142,7 @@ pub fn scan_without(edit decoder: Decoder, label: Label, from: Int, to: Int) {
 }
 
 // Where a character's six runs start. The middle guard comes before position 7.
-fn first_run(position: Int) -> Int {
+pub fn first_run(position: Int) -> Int {
   6 * (position + if position < 7 { 1 } else { 2 })
 }
 

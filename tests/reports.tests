@@ -175,3 +175,24 @@ test "two specks don't match a parcel with its neighbor" {
   report = report_on([(runs[..89] + [21, 4, 35] + runs[90..101] + [17, 2, 1] + runs[102..], 2)])
   expect "{report.match_with(list_z())}" == "ambiguous"
 }
+
+// Some positions show nothing, and one shows the character of another listed label.
+test "a listed parcel with one wrong character is never taken for another" {
+  var rng = random.new(1), matched = 0
+  listed = serial_labels(each("PKG-0###-ZQ7X", "1Z999AN100###"), 1000)
+  for _ in 0..1000 {
+    (own, other) = (listed[rng.below(1000)], listed[rng.below(1000)])
+    (from, lost) = (rng.below(13), 1 + rng.below(3))
+    wrong = conveyor.first_run(rng.below(15))
+    runs = draw(own)[..wrong] + draw(other)[wrong..wrong + 6] + draw(own)[wrong + 6..]
+    before = copy runs[..conveyor.first_run(from)]
+    after = copy runs[conveyor.first_run(from + lost - 1) + 6..]
+    answer = report_on([(before, 2), (after, 2)]).match_with(listed, 7)
+    if answer is :expected(label) | :unexpected(label) | :matched(label) {
+      expect "{label}" == "{own}"
+      matched += 1
+    }
+  }
+
+  expect matched > 500
+}
