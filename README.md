@@ -90,7 +90,7 @@ fn main() {
 }
 ```
 
-A position is *settled* if a character has enough votes and leads by 4 to 1 every rival that has enough. A label *fits* if its own character has enough votes at every position where any character has. "Enough" is the `min_votes` of the decoder that made the report.
+A position is *settled* if a character has enough votes and leads by 4 to 1 every rival that has enough. A label *fits* if its own character has enough votes at every position where any character has. It's *close* if it has all the settled characters, or all but one. "Enough" is the `min_votes` of the decoder that made the report.
 
 | Of a report | What it gives |
 |-|-|
@@ -104,11 +104,11 @@ A position is *settled* if a character has enough votes and leads by 4 to 1 ever
 | `:expected(label)`, `:unexpected(label)` | The outcome is this label, which is on the list, or isn't. |
 | `:conflict` | That's the outcome, whatever the list holds. |
 | `:too_little` | More than `max_unsettled` positions are unsettled. |
-| `:ambiguous` | Two different listed labels fit, however much more often one was seen. |
+| `:ambiguous` | Two different listed labels fit, however much more often one was seen. Or one fits and has every settled character, but a different listed label is close. |
 | `:matched(label)` | One listed label fits, and it has every settled character. |
-| `:unmatched` | None of those. |
+| `:unmatched` | None of those. A label is never matched just for being close. |
 
-An answer prints as its words and any label, as in `too little` or `matched PKG-0042-ZQ7X`. A list of 100,000 takes under 1 ms.
+An answer prints as its words and any label, as in `too little` or `matched PKG-0042-ZQ7X`. A list of 100,000 takes about 1 ms.
 
 ## Limits
 The rates are from simulations, which bench/rates.stet and bench/matching.stet repeat. tests/limits.tests has examples.
@@ -203,13 +203,15 @@ The proofs are about what the runs show, which may not be what's printed on the 
 **Reports and matches**
 - A report is made from the same table as `end_parcel`'s outcome, which has only that parcel's votes. Its outcome is the same, and the decoder is left identical to a new one. A report holds no link to the decoder, and matching only reads it.
 - The reading and the weakest count are just as they're described above.
-- `match_with` gives the first of its answers that applies, in the order shown above. So a matched label is on the list, has every settled character, and is the only listed label that fits.
+- `match_with` gives the first of its answers that applies, in the order shown above. So a matched label is on the list, has every settled character, and is the only listed label that fits or is close.
+- If the parcel's own label is listed, and at most one settled character is wrong, no answer names another label, at any `max_unsettled`.
 - With at most two positions unsettled and no wrong character settled, no answer names another label than the parcel's own, even if its own isn't listed. But a report can't tell you whether a settled character is wrong.
+- With at most one position unsettled, a close label never stops a match.
 
 **Work and safety**
 - No stream makes the decoder panic, and every call to it ends. The compiler also checks that no such call allocates.
 - `push` and `end_sweep` look up at most 36 symbols and cast at most 30 votes, and `push_all` at most that for each run. With a speck width, a call of `push` or `push_all` may do one more run's worth. `end_parcel` does at most 30 runs' worth, and at most 759,810 steps of the checks. So does `end_parcel_with_report`.
-- `match_with` ends, never panics or allocates, and makes no more tests of whether a label fits than there are listed labels.
+- `match_with` ends, never panics or allocates, and makes no more tests of whether a label fits than there are listed labels. It counts the settled characters that a label lacks at most once more than that.
 - `Label.parse` accepts exactly the texts of 13 characters from the alphabet, keeps those characters, and never panics.
 
 ## What's only tested
@@ -217,7 +219,7 @@ The proofs are about what the runs show, which may not be what's printed on the 
 - **That joining.stet and reading.stet say what this page and NOTES.md do,** beyond the rules above. That includes which run gets a speck at an edge, that a joined run that's too wide is a glitch, and which rows of characters are trusted to vote.
 - **How well it stands up to noise:** the patterns' tolerance of misplaced edges, that no guard is seen across two symbols, and how rarely other print casts a vote, including barcodes in the style of Code 128. Print that happens to match is a vote like any other.
 - **How well it reads through specks near an edge.** One that leaves a part no wider than the speck width can move that edge, which counts as noise.
-- **Time.** The claims count lookups, votes, steps of the checks and tests of a fit, and wouldn't notice a loop that did none of those. So test/long_parcel.stet checks that a run takes at most 20 times as long in a parcel of over 7 million as in a short one, and so does a speck in a bar that has a million. test/long_list.stet checks that 100,000 labels are matched in 5 ms.
+- **Time.** The claims count lookups, votes, steps of the checks and tests of a label, and wouldn't notice a loop that did none of those. So test/long_parcel.stet checks that a run takes at most 20 times as long in a parcel of over 7 million as in a short one, and so does a speck in a bar that has a million. test/long_list.stet checks that 100,000 labels are matched in 5 ms.
 - Which reason `Label.parse` gives for a bad text, and how an outcome or a match is printed.
 
 The decoder's calls are also compared, with and without specks, with a plain reader that shares only the patterns with them, in case the claims share a mistake with the code. Reports and matches are compared with a plain version too. The package has never been tried on a real scanner.

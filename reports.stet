@@ -11,7 +11,7 @@ pub type Match =
   | unexpected(Label)  // This label was read, and isn't on the list.
   | conflict  // The outcome is a conflict.
   | too_little  // More positions are unsettled than the caller allows.
-  | ambiguous  // Two different listed labels fit, however much more often one was seen.
+  | ambiguous  // Two different listed labels fit, or one would be matched but another is close.
   | matched(Label)  // This is the only listed label that fits, and it has every settled character.
   | unmatched
 
@@ -128,14 +128,15 @@ pub fn Report.reading(self) -> Str {
   @shown[..].as_str()
 }
 
-// Looks for the parcel among these labels, which may be in any order and have repeats. With more
-// than two positions unsettled, a parcel that isn't listed can be matched with a label that is.
+// Looks for the parcel among these labels, which may be in any order and have repeats. It can be
+// matched with another's label if two of its settled characters are wrong. If it isn't listed, one
+// is enough, and so is having more than two positions unsettled.
 pub fn Report.match_with(self, listed: [Label], max_unsettled: MaxUnsettled = 2) -> Match {
   claim never panics
   claim never allocates
   claim terminates
   claim Report.fits.calls.size <= listed.size
-  claim Report.agrees_with.calls.size <= 1
+  claim Report.settled_against.calls.size <= listed.size + 1
 
   claim if @outcome is :label(label) {
     result == if listed.has(label) { Match.expected(label) } else { Match.unexpected(label) }
@@ -160,7 +161,7 @@ pub fn Report.match_with(self, listed: [Label], max_unsettled: MaxUnsettled = 2)
     }
   } by {
     if result is :expected(label) | :unexpected(label) | :matched(label) {
-      two_gaps_leave_one_label(table, label, own)
+      two_faults_leave_one_label(table, label, own)
     }
   }
 
@@ -173,6 +174,11 @@ pub fn Report.match_with(self, listed: [Label], max_unsettled: MaxUnsettled = 2)
           else => true
         }
       }
+    }
+  } by {
+    if result is :expected(label) | :unexpected(label) {
+      prove if @describes(table) { table.unsettled() == 0 and table.settles_only_on(label) }
+      two_faults_leave_one_label(table, label, own)
     }
   }
 
@@ -196,7 +202,13 @@ pub fn Report.match_with(self, listed: [Label], max_unsettled: MaxUnsettled = 2)
     found = label
   }
 
-  if found is some(label) and @agrees_with(label) { :matched(label) } else { :unmatched }
+  label = found else return :unmatched
+  if @settled_against(label) > 0 { return :unmatched }
+
+  // Two unsettled positions use up both checks. So if another label is close, with all the settled
+  // characters or all but one, a single misread could have turned it into this one.
+  if listed.any(other => other != label and @settled_against(other) <= 1) { return :ambiguous }
+  :matched(label)
 }
 
 // Whether this is the answer for a parcel that's neither read nor a conflict.
@@ -209,12 +221,25 @@ spec fn follows_votes(answer: Match, table: Votes, listed: [Label], max_unsettle
   }
 
   match answer {
-    :matched(label) => listed.has(label) and table.admits(label) and table.settles_only_on(label)
+    :matched(label) => {
+      listed.has(label)
+        and table.admits(label)
+        and table.settles_only_on(label)
+        and not has_close_rival(table, listed, label)
+    }
+    :ambiguous => any label in listed {
+      table.admits(label) and table.settles_only_on(label) and has_close_rival(table, listed, label)
+    }
     :unmatched => every label in listed {
       not (table.admits(label) and table.settles_only_on(label))
     }
     else => false
   }
+}
+
+// Whether a different listed label has all the settled characters, or all but one.
+spec fn has_close_rival(table: Votes, listed: [Label], label: Label) -> Bool {
+  any other in listed { other != label and table.settled_against(other) <= 1 }
 }
 
 fn Report.unsettled(self) -> Int {
@@ -242,24 +267,44 @@ fn Report.fits(self, label: Label) -> Bool {
   true
 }
 
-// Whether the label has every settled character.
-fn Report.agrees_with(self, label: Label) -> Bool {
+// How many of the settled characters the label lacks.
+fn Report.settled_against(self, label: Label) -> Int {
   claim every table: Votes {
-    if @describes(table) { result == table.settles_only_on(label) }
+    if @describes(table) {
+      result == table.settled_against(label) and (result == 0) == table.settles_only_on(label)
+    }
   }
 
+  var lacked = 0
   for position, settled in @settled {
-    if settled is some(character) and character != label.characters[position] { return false }
+    invariant every table: Votes {
+      if @describes(table) {
+        lacked == range_list(0, position)
+          .count(p => table.has_winner_at(p) and not table.wins(p, label.characters[p]))
+      }
+    }
+
+    if settled is some(character) and character != label.characters[position] { lacked += 1 }
   }
 
-  true
+  lacked
 }
 
-// Two labels with every settled character can only differ where none is, and that takes three.
-proof fn two_gaps_leave_one_label(table: Votes, a: Label, b: Label) {
-  claim if table.unsettled() <= 2 and table.settles_only_on(a) and table.settles_only_on(b) {
-    a == b
-  }
+// Two labels differ in three positions. If a has every settled character, those can only be ones
+// that are unsettled, or settled against b.
+proof fn two_faults_leave_one_label(table: Votes, a: Label, b: Label) {
+  claim if table.settles_only_on(a) and table.unsettled() + table.settled_against(b) <= 2 { a == b }
 
   labels.labels_are_far_apart(a.characters, b.characters)
+}
+
+// So with at most one position unsettled, no match is ever lost to a close label.
+pub proof fn one_gap_leaves_no_close_rival(table: Votes, listed: [Label], label: Label) {
+  require table.unsettled() <= 1, table.settles_only_on(label)
+
+  claim not has_close_rival(table, listed, label)
+
+  prove every other in listed { other == label or table.settled_against(other) > 1 } by {
+    two_faults_leave_one_label(table, label, other)
+  }
 }

@@ -49,8 +49,15 @@ fn plain_match(table: Votes, listed: [Label], limit: Int) -> Text {
 
   if Set.of(fitting.map(label => "{label}")).size >= 2 { return "ambiguous" }
   label = fitting.first() else return "unmatched"
-  differs = positions.any(p => plain_settled(table, p) is some(i) and i != label.characters[p])
-  if differs { "unmatched" } else { "matched {label}" }
+  if plain_lacked(table, label) > 0 { return "unmatched" }
+  close = listed.filter(other => plain_lacked(table, other) <= 1)
+  if close.any(other => "{other}" != "{label}") { "ambiguous" } else { "matched {label}" }
+}
+
+// How many of the settled characters a label lacks.
+fn plain_lacked(table: Votes, label: Label) -> Int {
+  positions = List.filled_by(15, position => position)
+  positions.count(p => plain_settled(table, p) is some(i) and i != label.characters[p])
 }
 
 // These differ from one another only in their last five positions, so several often fit at once.

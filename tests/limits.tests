@@ -37,16 +37,29 @@ test "a parcel that isn't listed and lacks three characters can be matched with 
   report = decoder.end_parcel_with_report()
   expect report.reading() == "PKG-0???-ZQ7X6D"
   expect report.match_with(others) == :too_little
-  expect report.match_with(others, 3) == :matched(near)
+  expect report.match_with([near], 3) == :matched(near)
+
+  // A full list hides this, since some other serial, such as PKG-0011-ZQ7X, is close.
+  expect report.match_with(others, 3) == :ambiguous
   expect report.match_with(others + [own], 3) == :ambiguous
 }
 
-test "a parcel that lacks two characters can be matched with another if a third is misread" {
+test "a parcel that isn't listed can be matched with another if one settled character is wrong" {
   (own, near) = (Label.parse("PKG-0042-ZQ7X"), Label.parse("PKG-0114-ZQ7X"))
   var decoder = Decoder.new()
   sweep(edit decoder, draw(own)[..36] + draw(near)[36..42], 2)
   sweep(edit decoder, draw(own)[60..], 2)
   report = decoder.end_parcel_with_report()
   expect report.reading() == "PKG-01??-ZQ7X6D"
-  expect report.match_with([own, near]) == :matched(near)
+  expect report.match_with([near]) == :matched(near)
+  expect report.match_with([own, near]) == :ambiguous
+}
+
+test "a listed parcel can be matched with another if two settled characters are wrong" {
+  var decoder = Decoder.new()
+  sweep(edit decoder, folded(Label.parse("1Z999AN106041"), 168, 200), 2)
+  report = decoder.end_parcel_with_report()
+  expect report.reading() == "1Z999AN10604?DL"
+  listed = conveyor.serial_labels("1Z999AN10####", 10_000)
+  expect "{report.match_with(listed)}" == "matched 1Z999AN106047"
 }

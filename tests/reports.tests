@@ -176,6 +176,35 @@ test "two specks don't match a parcel with its neighbor" {
   expect "{report.match_with(list_z())}" == "ambiguous"
 }
 
+test "a label that lacks one settled character stops a match, and one that lacks two doesn't" {
+  report = report_on([(copy draw(a())[..36], 2), (copy draw(a())[48..], 2)])
+  expect report.reading() == "PKG-0??2-ZQ7X6D"
+  limit = each(2..=7)
+  expect report.match_with([a(), Label.parse("PKG-0114-ZQ7X")], limit) == :ambiguous
+  expect report.match_with([a(), Label.parse("PKG-0002-ZQ7X")], limit) == :matched(a())
+}
+
+test "with one position unsettled, no other label is close" {
+  report = report_on([(copy draw(a())[..36], 2), (copy draw(a())[42..], 2)])
+  expect report.match_with(list_p()) == :matched(a())
+}
+
+test "a close label needn't have votes where a position is disputed, and is never matched" {
+  report = report_on([(draw(a()), 2), (copy draw(b())[..24], 2)])
+  close = Label.parse("ASN-0042-ZQ7X")  // Its checks are 6D, like A's.
+  expect report.reading() == "***-0042-ZQ7X6D"
+  expect report.match_with([a(), b()], 3) == :matched(a())
+  expect report.match_with([a(), close], 3) == :ambiguous
+  expect report.match_with([close], 3) == :unmatched
+}
+
+test "close labels are unmatched if none fits" {
+  report = report_on([(copy draw(a())[..36], 2), (copy draw(a())[48..], 2)])
+  close = [Label.parse("PKG-0122-ZQ7X"), Label.parse("PKG-0452-ZQ7X")]  // With checks 6E and 1D.
+  expect close.all(label => report.match_with([label, a()]) == :ambiguous)
+  expect report.match_with(close) == :unmatched
+}
+
 // Some positions show nothing, and one shows the character of another listed label.
 test "a listed parcel with one wrong character is never taken for another" {
   var rng = random.new(1), matched = 0
