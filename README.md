@@ -115,19 +115,30 @@ The rates are from simulations, which bench/rates.stet and bench/matching.stet r
 
 **A reported label can be wrong.** The checks catch any one or two wrong characters, but three or more pass about 1 time in 1,369, and more votes don't help. Of a million pairs of halves from different labels, 718 were joined into a label that's on neither. Of ten million labels with a random fold, 8 were misread.
 
-**With three or more positions unsettled, a parcel that's missing from the list can be matched with a near serial number.** The votes can't settle that. For example, PKG-0042-ZQ7X and PKG-0114-ZQ7X both fit `PKG-0???-ZQ7X6D`. So only raise `max_unsettled` above 2 if the list has every parcel.
+**A match can be wrong if two settled characters are, or one on a parcel that isn't listed.** Two unsettled positions use up both checks, so a match has less to check it than a read. For example, a fold can make 1Z999AN106041 read `1Z999AN10604?DL`, which is matched with 1Z999AN106047. And a scratch can hide a conflict: a second label that's outvoted by 4 to 1 only stops a match if it's listed too.
 
-These rates are for a list of 10,000 consecutive serial numbers, PKG-0000-ZQ7X to PKG-9999-ZQ7X. Each parcel lost each stretch of adjacent positions in turn, with `max_unsettled` high enough to allow it, and was matched with and without its own label on the list.
+These rates are at the defaults, for parcels on a list of 10,000 consecutive serial numbers. A million had a fold of up to 36 modules, and 20,000 had each other fault. Most that are ambiguous would have been matched rightly but for a close label, and go to a person.
 
-| Positions unsettled | 1 or 2 | 3 | 4 | 5 | 6 | 7 |
-|-|-|-|-|-|-|-|
-| Not listed, and matched with another label | 0 | 4.6% | 5.1% | 5.7% | 6.4% | 7.3% |
-| The same, at the worst stretch | 0 | 29.6% | 29.6% | 29.6% | 29.6% | 29.6% |
-| Listed, and matched with its own | 100% | 87.4% | 78.2% | 67.2% | 54.1% | 38.0% |
+| The list | PKG-####-ZQ7X | 1Z999AN10#### |
+|-|-|-|
+| A fold: matched with another label | 0 in a million | 8 in a million |
+| A fold: read, or matched with its own | 41.2% | 43.8% |
+| A fold: ambiguous | 10.3% | 9.9% |
+| A scratch 4 modules wide: ambiguous | 5.3% | 8.9% |
+| A tilt of 33 degrees: ambiguous | 0 | 46.4% |
 
-The worst stretches take three of the serial's four digits. With the serial at the end of the text, the first row is 2.6% to 5.5% from three positions on, and the worst is the same.
+**With three or more positions unsettled, a parcel that's missing from the list can be matched with a near serial number,** though no character is wrong. The votes can't settle that. For example, PKG-0042-ZQ7X and PKG-0114-ZQ7X both fit `PKG-0???-ZQ7X6D`. On a full list, some other serial is close and stops the match, but a short list may have none. So only raise `max_unsettled` above 2 if the list has every parcel.
 
-**A match has less to check it than a read.** Two unsettled positions use up both checks, so one wrong settled character can then be enough to match another listed label. And a scratch can hide a conflict: a second label that's outvoted by 4 to 1 only stops a match if it's listed too.
+These rates are for PKG-0000-ZQ7X to PKG-9999-ZQ7X, on one list, and dealt at random into lists of 100. Each parcel lost each stretch of adjacent positions in turn, with `max_unsettled` high enough to allow it, and was matched with and without its own label on the list.
+
+| Positions unsettled | 1 | 2 | 3 | 4 | 5 | 6 | 7 |
+|-|-|-|-|-|-|-|-|
+| Listed among 10,000, and matched with its own | 100% | 71.4% | 61.5% | 50.0% | 36.4% | 20.0% | 0 |
+| The same, among 100 | 100% | 96.4% | 89.7% | 80.5% | 69.7% | 56.7% | 40.0% |
+| Not listed among 10,000, and matched with another | 0 | 0 | 0 | 0 | 0 | 0 | 0 |
+| The same, among 100 | 0 | 0 | 0.1% | 0.1% | 0.1% | 0.2% | 0.2% |
+
+The worst stretches take three of the serial's four digits, and make the last row 0.7%. With the serial at the end of the text, the first row falls from 64.5% at two positions to 44.4% at seven, and the last two are much the same.
 
 **On a slow or stopped belt, raise `min_votes`, or hold back sweeps while the belt stands still.** Other print beside a label casts a stray vote now and then, and strays can add up to a second complete label, which is a conflict however seldom it was seen. This is how often one good label was a conflict:
 
@@ -198,7 +209,7 @@ The proofs are about what the runs show, which may not be what's printed on the 
 
 **Misreads**
 - Two different labels differ in at least three of their 15 characters.
-- If wrong characters are read `min_votes` times at no more than two positions, the outcome is never another label, or a conflict. This doesn't cover a match, which one wrong character can mislead.
+- If wrong characters are read `min_votes` times at no more than two positions, the outcome is never another label, or a conflict. This doesn't cover a match, which two wrong characters can mislead, or one if the parcel isn't listed.
 
 **Reports and matches**
 - A report is made from the same table as `end_parcel`'s outcome, which has only that parcel's votes. Its outcome is the same, and the decoder is left identical to a new one. A report holds no link to the decoder, and matching only reads it.

@@ -1,8 +1,9 @@
-// Measures the rates that README.md quotes for matching, on 10,000 consecutive serial numbers. Each
-// parcel loses each stretch of adjacent positions in turn. It takes about two minutes.
+// Measures the rates that README.md quotes for matching, on lists of serial numbers. It takes
+// several minutes.
 
-import stitcher { Decoder, Label, MaxUnsettled }
-import ../demo/conveyor
+import random { Rng }
+import stitcher { Decoder, Label, Match, MaxUnsettled }
+import ../demo/conveyor { Cover, Sticker }
 
 const serials = 10_000
 
@@ -30,20 +31,69 @@ fn percent(count: Int, parcels: Int) -> Text {
   "{(100.0 * F64(count) / F64(parcels)).to_fixed(1)}%"
 }
 
+// The labels are dealt into lists of this size, and each parcel loses each stretch of adjacent
+// positions in turn.
+fn measure_stretches(labels: [Label], list_size: Size) {
+  var rng = random.new(1), shuffled = copy labels
+  rng.shuffle(edit shuffled)
+  for lost in 1..=7 {
+    stretches = List.filled_by(16 - lost, from => {
+      counts = shuffled.chunks(list_size).map(listed => count_matches(listed, from, lost))
+      Matches {
+        when_listed: counts.sum(count => count.when_listed),
+        when_unlisted: counts.sum(count => count.when_unlisted),
+      }
+    })
+
+    parcels = labels.size * stretches.size
+    right = percent(stretches.sum(stretch => stretch.when_listed), parcels)
+    wrong = percent(stretches.sum(stretch => stretch.when_unlisted), parcels)
+    Console.print(
+      "  lists of {list_size}, {lost} lost: listed and matched {right}, unlisted and MATCHED {wrong}"
+    )
+    Console.print(
+      "    unlisted and matched, by stretch: {stretches.map(stretch => stretch.when_unlisted)}"
+    )
+  }
+}
+
+// Counts the answers for some listed parcels, at the defaults. `scan` shows one to the decoder.
+fn measure(name: Str, listed: [Label], parcels: Int, scan: fn(edit Decoder, Label, edit Rng)) {
+  var rng = random.new(1), decoder = Decoder.new(), kinds = Map<Text, Int>()
+  for _ in 0..parcels {
+    label = listed[rng.below(listed.size)]
+    scan(edit decoder, label, edit rng)
+    kinds.increment(kind(decoder.end_parcel_with_report().match_with(listed), label))
+  }
+
+  counts = kinds.map((kind, count) => "{count} {kind}").join(", ")
+  Console.print("  {name}: of {parcels}, {counts}")
+}
+
+fn kind(answer: Match, printed: Label) -> Text {
+  match answer {
+    :expected(label) | :unexpected(label) => if label == printed { "read" } else { "MISREAD" }
+    :matched(label) => if label == printed { "matched" } else { "MISMATCHED" }
+    else => "{answer}"
+  }
+}
+
 fn main() {
   for pattern in ["PKG-####-ZQ7X", "1Z999AN10####"] {
+    Console.print(pattern)
     labels = conveyor.serial_labels(pattern, serials)
-    for lost in 1..=7 {
-      stretches = List.filled_by(16 - lost, from => count_matches(labels, from, lost))
-      parcels = serials * stretches.size
-      right = percent(stretches.sum(stretch => stretch.when_listed), parcels)
-      wrong = percent(stretches.sum(stretch => stretch.when_unlisted), parcels)
-      Console.print(
-        "{pattern}, {lost} lost: listed and matched {right}, unlisted and MATCHED {wrong}"
-      )
-      Console.print(
-        "  unlisted and matched, by stretch: {stretches.map(stretch => stretch.when_unlisted)}"
-      )
-    }
+    measure("a fold of up to 36 modules", labels, 1_000_000, conveyor.scan_folded)
+    measure("a scratch 4 modules wide", labels, 20_000, (edit decoder, label, edit rng) => {
+      left = 214.0 * rng.float()
+      sticker = Sticker { label, cover: Cover { left, right: left + 4.0, top: 40.0 } }
+      conveyor.scan(edit decoder, sticker.sweeps(edit rng))
+    })
+
+    measure("a tilt of 33 degrees", labels, 20_000, (edit decoder, label, edit rng) => {
+      conveyor.scan(edit decoder, Sticker { label, tilt: 33.0 }.sweeps(edit rng))
+    })
+
+    measure_stretches(labels, serials)
+    measure_stretches(labels, 100)  // A short list has fewer close labels to stop a match.
   }
 }

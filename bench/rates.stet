@@ -42,12 +42,7 @@ fn main() {
     measure("dust, speck width {speck_width}", 10_000, 2, scan_dusty, speck_width)
   }
 
-  measure("a fold of up to 36 modules", 10_000_000, 2, (edit decoder, label, edit rng) => {
-    hidden = 1 + rng.below(36)
-    from = rng.below(218 - hidden)
-    sweep(edit decoder, conveyor.folded(label, from, from + hidden), 2)
-  })
-
+  measure("a fold of up to 36 modules", 10_000_000, 2, conveyor.scan_folded)
   measure("halves of two labels", 1_000_000, 2, (edit decoder, label, edit rng) => {
     sweep(edit decoder, draw(label)[..54], 2)
     sweep(edit decoder, draw(random_label(edit rng))[48..], 2)

@@ -59,6 +59,13 @@ pub fn folded(label: Label, from: Int, to: Int) -> List<u32> {
   is_dark.chunks_by(shade => shade).map(run => u32(run.size))
 }
 
+// Sweeps twice over a label that has up to 36 modules hidden in a fold, anywhere along it.
+pub fn scan_folded(edit decoder: Decoder, label: Label, edit rng: Rng) {
+  hidden = 1 + rng.below(36)
+  from = rng.below(218 - hidden)
+  sweep(edit decoder, folded(label, from, from + hidden), 2)
+}
+
 // Where each dark mark starts and ends, on the line y = offset + slope * x.
 fn Sticker.edges(self, offset: F64, slope: F64, edit rng: Rng) -> List<F64> {
   var enters = 0.0, leaves = length
