@@ -113,7 +113,15 @@ An answer prints as its words and any label, as in `too little` or `matched PKG-
 ## Limits
 The rates are from simulations, which bench/rates.stet and bench/matching.stet repeat. tests/limits.tests has examples.
 
-**A reported label can be wrong.** The checks catch any one or two wrong characters, but three or more pass about 1 time in 1,369, and more votes don't help. Of a million pairs of halves from different labels, 718 were joined into a label that's on neither. Of ten million labels with a random fold, 8 were misread.
+**A reported label can be wrong.** The checks catch any one or two wrong characters, but three or more pass about 1 time in 1,369, and more votes don't help. Of ten million labels with a random fold, 8 were misread.
+
+**A scrap of an old label can complete a torn new one, so put part of the serial in each half.** The left half is the first 7 characters, and both checks are in the right. If labels share their left half, the runs are just those of the label that the right half came from, and no decoder could tell. These rates are for a million pairs of halves each.
+
+| The labels | What was reported |
+|-|-|
+| 1Z999AN10#### | The right half's label, every time |
+| PKG-####-ZQ7X | A label that's on neither half, about 1 time in 750, and one half's label about 1 time in 850 |
+| Random texts | A label that's on neither half, about 1 time in 1,369 |
 
 **A match can be wrong if two settled characters are, or one on a parcel that isn't listed.** Two unsettled positions use up both checks, so a match has less to check it than a read. For example, a fold can make 1Z999AN106041 read `1Z999AN10604?DL`, which is matched with 1Z999AN106047. And a scratch can hide a conflict: a second label that's outvoted by 4 to 1 only stops a match if it's listed too.
 

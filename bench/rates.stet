@@ -37,6 +37,26 @@ fn scan_dusty(edit decoder: Decoder, label: Label, edit rng: Rng) {
   conveyor.scan(edit decoder, sticker.sweeps(edit rng))
 }
 
+// Joins the left half of one serial number to the right half of another.
+fn measure_halves(pattern: Str, pairs: Int) {
+  labels = conveyor.serial_labels(pattern, 10_000)
+  var rng = random.new(1), decoder = Decoder.new(), kinds = Map<Text, Int>()
+  for _ in 0..pairs {
+    (left, right) = (labels[rng.below(labels.size)], labels[rng.below(labels.size)])
+    sweep(edit decoder, draw(left)[..54], 2)
+    sweep(edit decoder, draw(right)[48..], 2)
+    kinds.increment(match decoder.end_parcel() {
+      :label(label) if label == right => "the right half's label"
+      :label(label) if label == left => "the left half's label"
+      :label(_) => "NEITHER half's label"
+      else => "refused"
+    })
+  }
+
+  counts = kinds.map((kind, count) => "{count} {kind}").join(", ")
+  Console.print("halves of two {pattern}: of {pairs}, {counts}")
+}
+
 fn main() {
   for speck_width in [u32(0), 5, 10, 15] {
     measure("dust, speck width {speck_width}", 10_000, 2, scan_dusty, speck_width)
@@ -48,6 +68,7 @@ fn main() {
     sweep(edit decoder, draw(random_label(edit rng))[48..], 2)
   })
 
+  for pattern in ["PKG-####-ZQ7X", "1Z999AN10####"] { measure_halves(pattern, 1_000_000) }
   for times in [2, 8] {
     measure("{times} sweeps, and 2 of half another", 20_000, 2, (edit decoder, label, edit rng) => {
       other = draw(random_label(edit rng))

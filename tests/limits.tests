@@ -63,3 +63,14 @@ test "a listed parcel can be matched with another if two settled characters are 
   listed = conveyor.serial_labels("1Z999AN10####", 10_000)
   expect "{report.match_with(listed)}" == "matched 1Z999AN106047"
 }
+
+test "the halves of two serial numbers can be joined into the right half's label, or a third" {
+  (left, right, expected) = each(
+    ("1Z999AN101234", "1Z999AN105678", "1Z999AN105678"),
+    ("PKG-1027-ZQ7X", "PKG-0302-ZQ7X", "PKG-1022-ZQ7X"),
+  )
+  var decoder = Decoder.new()
+  sweep(edit decoder, draw(Label.parse(left))[..54], 2)
+  sweep(edit decoder, draw(Label.parse(right))[48..], 2)
+  expect "{decoder.end_parcel()}" == expected
+}
