@@ -148,7 +148,9 @@ These rates are for PKG-0000-ZQ7X to PKG-9999-ZQ7X, on one list, and dealt at ra
 
 The worst stretches take three of the serial's four digits, and make the last row 0.7%. With the serial at the end of the text, the first row falls from 64.5% at two positions to 44.4% at seven, and the last two are much the same.
 
-**On a slow or stopped belt, raise `min_votes`, or hold back sweeps while the belt stands still.** Other print beside a label casts a stray vote now and then, and strays can add up to a second complete label, which is a conflict however seldom it was seen. This is how often one good label was a conflict:
+**Hold back sweeps while the belt stands still.** A stopped belt repeats one sweep, and any stray vote in it soon outvotes the label, whatever `min_votes` is. With one sweep repeated 200 times, 162 of 10,000 good, tilted labels were refused, at a `min_votes` of 2 and 5 alike. With no stop, all were read.
+
+**On a slow belt, a higher `min_votes` prevents false conflicts, but it loses parcels at normal speed.** At 20, none of those 10,000 labels was read, even with no stop. Other print beside a label casts a stray vote now and then, and strays can add up to a second complete label, which is a conflict however seldom it was seen. This is how often one good label on a slow belt was a conflict:
 
 | Sweeps | `min_votes` 2 | 5 | 20 |
 |-|-|-|-|

@@ -86,4 +86,14 @@ fn main() {
       })
     }
   }
+
+  for repeats in [0, 200] {
+    for min_votes in [MinVotes(2), 5, 20] {
+      measure("a stop of {repeats} sweeps", 10_000, min_votes, (edit decoder, label, edit rng) => {
+        sweeps = Sticker { label, tilt: 15.0 }.sweeps(edit rng)
+        conveyor.scan(edit decoder, sweeps)
+        sweep(edit decoder, sweeps[rng.below(sweeps.size)], repeats)
+      })
+    }
+  }
 }

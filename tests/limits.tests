@@ -2,7 +2,7 @@
 // what happens today, and not what should. If one improves, rewrite its limit.
 
 import random
-import stitcher { Decoder, Label, MinVotes, draw }
+import stitcher { Decoder, Label, MinVotes, Outcome, draw }
 import ../demo/conveyor { Sticker, folded, sweep }
 
 test "a fold that changes three characters can turn one label into another" {
@@ -73,4 +73,14 @@ test "the halves of two serial numbers can be joined into the right half's label
   sweep(edit decoder, draw(Label.parse(left))[..54], 2)
   sweep(edit decoder, draw(Label.parse(right))[48..], 2)
   expect "{decoder.end_parcel()}" == expected
+}
+
+test "a stray that's repeated on a stopped belt outvotes the label, whatever min_votes is" {
+  label = Label.parse("PKG-0042-ZQ7X")
+  var decoder = Decoder.new(each(MinVotes(2), 5, 20))
+  for (repeats, expected) in [(1000, Outcome.bad_check), (1, Outcome.label(label))] {
+    sweep(edit decoder, draw(label), 20)
+    sweep(edit decoder, draw(Label.parse("1Z999AN101234"))[..12], repeats)
+    expect decoder.end_parcel() == expected
+  }
 }
