@@ -50,7 +50,7 @@ If several reasons apply to a parcel, its outcome is the first of them.
 ## Dust
 A grain of dust in a space, or a pinhole in a bar, turns one run into three. To read through those, give the decoder a *speck width*, in the same unit as the runs, as in `Decoder.new(speck_width: 5)`. It lasts as long as the decoder. At the default of 0, nothing is a speck.
 
-**Keep the speck width below the narrowest bar or space of the smallest label.** A quarter of a module is a good choice. The decoder can't check this, and takes any real bar or space that's so narrow for a speck.
+**Keep the speck width below the narrowest bar or space as scanned,** on the smallest label, and after fading or spreading ink. A quarter of a module suits good print. The decoder can't check this, and takes any real bar or space that's so narrow for a speck (see Limits).
 
 A run of either shade, from 1 up to the speck width, is a *speck*, and is part of the run that it interrupts. So at a speck width of 4, a bar of 28, a space of 3 and a bar of 29 count as one bar of 60. All the other rules apply to the runs as joined.
 - A width of 0 and a repeated shade are still glitches. Nothing is joined across one, or across the end of a sweep.
@@ -96,7 +96,7 @@ A position is *settled* if a character has enough votes and leads by 4 to 1 ever
 |-|-|
 | `outcome` | What `end_parcel` would have returned. A match never changes it. |
 | `reading()` | All 15 positions, with both checks. Each shows its settled character, or `?` if none has enough votes, or `*` if it's disputed. |
-| `weakest_count` | The fewest votes that any settled character has, or 0 if none is settled. It shows a printer fading before reads fail. |
+| `weakest_count` | The fewest votes that any settled character has, or 0 if none is settled. It can show a printer fading before reads fail, but gives little warning with a speck width (see Limits). |
 | `match_with(listed, max_unsettled)` | The first answer below that applies. The labels may be in any order, and repeats count as one. `max_unsettled` is 0 to 7, and 2 by default. |
 
 | Answer | Meaning |
@@ -158,6 +158,13 @@ The worst stretches take three of the serial's four digits, and make the last ro
 | 5,000 | 516 of 1,000 | 1 of 1,000 | 0 of 1,000 |
 | 20,000 | 300 of 300 | 76 of 300 | 0 of 300 |
 
+**A speck width loses faded labels with little warning.** Fading narrows the bars, and spreading ink narrows the spaces, until they're taken for specks. The weakest count hardly falls until just before that. This is how many of 2,000 straight labels were read, each in 20 sweeps, with their average weakest count in parentheses.
+
+| Error in each bar, in modules | 0.5 too thin | 0.6 too thin | 0.7 too thin | 0.9 too thin | 0.7 too wide |
+|-|-|-|-|-|-|
+| At a speck width of a quarter of a module | 2,000 (19.7) | 2,000 (15.8) | 388 (2.2) | 0 (0.0) | 70 (2.1) |
+| With no speck width | 2,000 (20.0) | 2,000 (20.0) | 2,000 (20.0) | 2,000 (11.5) | 2,000 (20.0) |
+
 **Part of a second label is seldom a conflict.** One whole label and half of another are a conflict about 1 time in 10. Otherwise the whole one is reported if it leads by 4 to 1, and the parcel is `:disputed` if it doesn't.
 
 **A count stops at 65,535.** Once the leader's has stopped, a rival with 16,384 votes disputes it, whatever the real lead.
@@ -189,7 +196,7 @@ The worst stretches take three of the serial's four digits, and make the last ro
 
 Characters are 0-9, A-Z and `-`, which are worth 0 to 36 in that order. The first check is the text's ISO 7064 MOD 37-2, with `-` for its `*`. The second makes the values of all 15 characters add up to a multiple of 37.
 
-Each character or guard is three bars and three spaces in 12 modules (symbols.stet has the patterns). It's recognized by the widths of bar-and-space pairs as shares of its own width, so neither scale nor spreading ink matters. Only guards have a bar wider than 3 modules, and none reads the same backward, so a guard tells both the position and the direction of the characters beside it. No blank margin is needed.
+Each character or guard is three bars and three spaces in 12 modules (symbols.stet has the patterns). It's recognized by the widths of bar-and-space pairs as shares of its own width, so neither scale nor spreading ink matters, while every bar and space is wider than the speck width. Only guards have a bar wider than 3 modules, and none reads the same backward, so a guard tells both the position and the direction of the characters beside it. No blank margin is needed.
 
 ## What's proved
 These hold for any calls to a decoder, with any runs and any speck width. Runs are *joined* across specks as joining.stet defines, and characters are *read* from the joined runs as reading.stet defines. Each time that one is read, it gets a vote in the parcel's *table*.

@@ -32,7 +32,8 @@ pub type Decoder { joiner: Joiner, ring: Ring, tally: Votes }
 // `min_votes` is how many times each character has to be read.
 //
 // A run from 1 up to `speck_width` is a speck, and counts as part of the run that it interrupts.
-// Keep that below the narrowest bar or space of the smallest label. A quarter of a module is good.
+// Keep that below the narrowest bar or space as scanned, on the smallest label, and after fading or
+// spreading ink. A quarter of a module suits good print.
 pub fn Decoder.new(min_votes: MinVotes = 2, speck_width: u32 = 0) -> Decoder {
   claim result.tally.min_votes == min_votes and result.joiner.speck_width == speck_width
   claim result.joiner.given.is_empty() and result.ring.runs.is_empty()

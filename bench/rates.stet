@@ -37,6 +37,21 @@ fn scan_dusty(edit decoder: Decoder, label: Label, edit rng: Rng) {
   conveyor.scan(edit decoder, sticker.sweeps(edit rng))
 }
 
+// Straight labels, at 20 units to a module, whose bars are too wide by `ink` modules.
+fn measure_ink(ink: F64, speck_width: u32, parcels: Int) {
+  var rng = random.new(1), decoder = Decoder.new(2, speck_width), read = 0, weakest = 0
+  for _ in 0..parcels {
+    label = random_label(edit rng)
+    conveyor.scan(edit decoder, Sticker { label, ink }.sweeps(edit rng))
+    report = decoder.end_parcel_with_report()
+    if report.outcome == :label(label) { read += 1 }
+    weakest += report.weakest_count
+  }
+
+  mean = (F64(weakest) / F64(parcels)).to_fixed(1)
+  Console.print("ink {ink}, speck width {speck_width}: of {parcels}, {read} read, weakest {mean}")
+}
+
 // Joins the left half of one serial number to the right half of another.
 fn measure_halves(pattern: Str, pairs: Int) {
   labels = conveyor.serial_labels(pattern, 10_000)
@@ -60,6 +75,10 @@ fn measure_halves(pattern: Str, pairs: Int) {
 fn main() {
   for speck_width in [u32(0), 5, 10, 15] {
     measure("dust, speck width {speck_width}", 10_000, 2, scan_dusty, speck_width)
+  }
+
+  for ink in [0.0, -0.5, -0.6, -0.7, -0.9, 0.7] {
+    for speck_width in [u32(0), 5] { measure_ink(ink, speck_width, 2000) }
   }
 
   measure("a fold of up to 36 modules", 10_000_000, 2, conveyor.scan_folded)

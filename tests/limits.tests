@@ -84,3 +84,17 @@ test "a stray that's repeated on a stopped belt outvotes the label, whatever min
     expect decoder.end_parcel() == expected
   }
 }
+
+test "a faded label is lost once its narrowest bars are no wider than the speck width" {
+  label = Label.parse("PKG-0042-ZQ7X")
+  var runs = draw(label).map(modules => modules * 20)
+  for at, edit width in runs {
+    width = if at % 2 == 0 { width - 15 } else { width + 15 }
+  }
+
+  for (speck_width, is_read) in [(u32(0), true), (u32(4), true), (u32(5), false)] {
+    var decoder = Decoder.new(speck_width: speck_width)
+    sweep(edit decoder, runs, 2)
+    expect decoder.end_parcel() == if is_read { :label(label) } else { :no_barcode }
+  }
+}
