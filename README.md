@@ -169,7 +169,7 @@ The worst stretches take three of the serial's four digits, and make the last ro
 
 **A count stops at 65,535.** Once the leader's has stopped, a rival with 16,384 votes disputes it, whatever the real lead.
 
-**A label with no second check isn't read.** If its right half is only seen in pieces, they land out of place, and count as wrong characters.
+**A label with no second check can be misread, so keep such labels off the belt.** If its right half is seen in pieces, they land out of place, and count as wrong characters, which can pass both checks. Seen in two pieces, 74 of 100,000 were read wrongly, as PKG-7253-JWSH is read as PKG-7253-JWWS.
 
 ## The demo
 `stet build demo/main.stet -o tmp/demo && tmp/demo` sends parcels past a simulated scanner.

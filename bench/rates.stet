@@ -82,6 +82,12 @@ fn main() {
   }
 
   measure("a fold of up to 36 modules", 10_000_000, 2, conveyor.scan_folded)
+  measure("no second check, in two pieces", 100_000, 2, (edit decoder, label, edit _) => {
+    runs = draw(label)[..96] + draw(label)[102..]
+    sweep(edit decoder, runs[..78], 2)
+    sweep(edit decoder, runs[72..], 2)
+  })
+
   measure("halves of two labels", 1_000_000, 2, (edit decoder, label, edit rng) => {
     sweep(edit decoder, draw(label)[..54], 2)
     sweep(edit decoder, draw(random_label(edit rng))[48..], 2)

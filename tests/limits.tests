@@ -98,3 +98,13 @@ test "a faded label is lost once its narrowest bars are no wider than the speck 
     expect decoder.end_parcel() == if is_read { :label(label) } else { :no_barcode }
   }
 }
+
+test "a label with no second check can be misread if it's seen in two pieces" {
+  drawn = draw(Label.parse("PKG-7253-JWSH"))
+  runs = drawn[..96] + drawn[102..]
+  expect runs.size == 103
+  var decoder = Decoder.new()
+  sweep(edit decoder, runs[..78], 2)
+  sweep(edit decoder, runs[72..], 2)
+  expect "{decoder.end_parcel()}" == "PKG-7253-JWWS"
+}
