@@ -1,10 +1,5 @@
 # Notes
 
-## Open questions
-The ticket on dust doesn't say which run a speck interrupts if it isn't between two runs of one shade. Both answers below were chosen to keep rule 5, which giving such specks to whichever run came first would break. Are they what you want?
-- **At the edge between a bar and a space,** light specks are part of the bar, and dark ones are part of the space. At a speck width of 4, a bar of 30, a space of 3, a bar of 2 and a space of 25 count as a bar of 33 and a space of 27.
-- **Between a run and a glitch or either end of a sweep,** the specks of the other shade are part of that run, and the rest are dropped. So are specks with no run on either side.
-
 ## Rules that always hold
 Where SPEC.md says that the check character passes, both checks have to. The table doesn't know which label a vote came from, so a "complete label" is any choice of 15 characters that have enough votes and pass both checks. A position is "settled" if a character has enough votes and leads by 4 to 1 every rival that has enough. A label "fits" if its own character has enough votes at every position where any character has. It's "close" if it has all the settled characters, or all but one, whatever it has where a position is empty or disputed. The rules for rows, votes, outcomes, reports and matches apply to the runs as joined across specks.
 1. Nothing that was seen before a gap has any effect on the parcel after it.
@@ -26,6 +21,8 @@ Where SPEC.md says that the check character passes, both checks have to. The tab
 
 ## Other rules
 - A run from 1 up to the speck width is a speck. Two runs of one shade with only specks between them are one run, which includes all of those specks. The speck width lasts as long as the decoder.
+- At the edge between a bar and a space, light specks are part of the bar, and dark ones are part of the space. At a speck width of 4, a bar of 30, a space of 3, a bar of 2 and a space of 25 count as a bar of 33 and a space of 27.
+- Between a run and a glitch or either end of a sweep, the specks of the other shade are part of that run, and the rest are dropped. So are specks with no run on either side.
 - A repeated shade or a width of 0 is taken as a glitch, even if it's a speck's shade that's repeated. No fragment is read across it, and nothing is joined across it or across the end of a sweep.
 - A joined run that's wider than 4,294,967,295 is a glitch too, all of it, however much more is joined to it.
 - Characters vote only if an unbroken row of them reaches a guard, so those between two damaged spots don't.
