@@ -176,6 +176,7 @@ pub fn Report.match_with(self, listed: [Label], max_unsettled: MaxUnsettled = 2)
       }
     }
   } by {
+    // A label that's read has no gaps, so it's within one character of the parcel's own.
     if result is :expected(label) | :unexpected(label) {
       prove if @describes(table) { table.unsettled() == 0 and table.settles_only_on(label) }
       two_faults_leave_one_label(table, label, own)
