@@ -165,7 +165,7 @@ The worst stretches take three of the serial's four digits, and make the last ro
 | At a speck width of a quarter of a module | 2,000 (19.7) | 2,000 (15.8) | 388 (2.2) | 0 (0.0) | 70 (2.1) |
 | With no speck width | 2,000 (20.0) | 2,000 (20.0) | 2,000 (20.0) | 2,000 (11.5) | 2,000 (20.0) |
 
-**Part of a second label is seldom a conflict.** One whole label and half of another are a conflict about 1 time in 10. Otherwise the whole one is reported if it leads by 4 to 1, and the parcel is `:disputed` if it doesn't.
+**Part of a second label is seldom a conflict.** With random texts, one whole label and half of another are a conflict about 1 time in 10. Otherwise the whole one is reported if it leads by 4 to 1, and the parcel is `:disputed` if it doesn't.
 
 **A count stops at 65,535.** Once the leader's has stopped, a rival with 16,384 votes disputes it, whatever the real lead.
 

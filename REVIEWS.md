@@ -1,4 +1,5 @@
 # Reviews
+Each review says what held on its day. Since these two, a match is refused if another listed label is close, so their wrong matches from a fold or two specks are now `ambiguous`. README.md has today's rates and limits.
 
 ## 2027-01-07, after the ticket on dust
 **No bug found.** Every answer that I saw follows the rules in NOTES.md. The gaps below can hurt a user all the same.
