@@ -1,11 +1,9 @@
-import ./labels { Label }
 import ./symbols { draw }
-
-fn label() -> Label { Label.parse("PKG-0042-ZQ7X") }
+import ./tests/parcels { a }
 
 // Symbols 0, 8 and 17 are the guards.
 fn pieces(symbols: [Int]) -> List<u32> {
-  drawn = draw(label())
+  drawn = draw(a())
   symbols.flat_map(symbol => copy drawn[6 * symbol..6 * symbol + 6])
 }
 
@@ -26,7 +24,7 @@ pub fn stored(ring: Ring) -> List<u32> { copy ring.widths[..ring.next] }
 fn summary(votes: Votes) -> Text {
   var text = ""
   for position, counts in votes.counts {
-    right = counts[label().characters[position]]
+    right = counts[a().characters[position]]
     text.add(if counts.sum(count => Int(count)) == right { "{right}" } else { "x" })
   }
 
@@ -41,14 +39,14 @@ fn read(widths: [u32], starts_dark: Bool = true) -> Text {
   summary(votes)
 }
 
-expect read(draw(label())) == "111111111111111"
+expect read(draw(a())) == "111111111111111"
 expect read(pieces([0, 1, 2, 3])) == "111000000000000"
 expect read(pieces([6, 7, 8, 9, 10, 11])) == "000001111100000"
 expect read(pieces([15, 16, 17])) == "000000000000011"
 expect read(pieces([1, 2, 3, 4, 5, 6, 7])) == "000000000000000"
 
 test "any part of a label votes once for each whole character, if it has that half's guard" {
-  drawn = draw(label())
+  drawn = draw(a())
   for from in 0..drawn.size {
     for to in from..=drawn.size {
       whole = List.filled_by(18, symbol => from <= 6 * symbol and 6 * symbol + 6 <= to)
@@ -92,7 +90,7 @@ test "characters outside the start and end guards are ignored" {
 }
 
 test "a speck costs only the character that it's on" {
-  drawn = draw(label()).map(width => width * 9)
+  drawn = draw(a()).map(width => width * 9)
   third = drawn[19] / 3
   expect read(drawn[..19] + [third, third, third] + drawn[20..]) == "110111111111111"
 }
@@ -122,12 +120,12 @@ test "a fragment doesn't cross a cut or a lost run" {
 
 test "a label is read wherever it falls in the ring" {
   for blank in 0..300 {
-    expect read(List.filled(blank, u32(1)) + draw(label()), blank % 2 == 0) == "111111111111111"
+    expect read(List.filled(blank, u32(1)) + draw(a()), blank % 2 == 0) == "111111111111111"
   }
 }
 
 test "a fragment's last character has to fit more closely than the others" {
-  var drawn = draw(label()).map(width => width * 10)
+  var drawn = draw(a()).map(width => width * 10)
   drawn[12] += 4  // This moves an edge in the second character by 0.4 modules.
   drawn[13] -= 4
   expect read(drawn[..18]) == "100000000000000"
@@ -137,7 +135,7 @@ test "a fragment's last character has to fit more closely than the others" {
 }
 
 test "a guard has to fit more closely if it has fewer than three characters" {
-  var drawn = draw(label()).map(width => width * 10)
+  var drawn = draw(a()).map(width => width * 10)
   drawn[48] += 4  // This moves an edge in the middle guard by 0.4 modules.
   drawn[49] -= 4
   expect read(drawn[36..66]) == "000000000000000"

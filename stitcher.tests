@@ -1,9 +1,7 @@
 import random
-import ./demo/conveyor { Sticker }
+import ./demo/conveyor { Sticker, random_label }
+import ./tests/parcels { a, b }
 import ./tests/plain { Event }
-
-fn first() -> Label { Label.parse("PKG-0042-ZQ7X") }
-fn second() -> Label { Label.parse("1Z999AA101234") }
 
 // Sweeps over some of a label's 18 symbols. Numbers 0, 8 and 17 are the guards.
 fn Decoder.sweep(edit self, label: Label, from: Int = 0, to: Int = 18, times: Int = 1) {
@@ -17,30 +15,30 @@ expect Decoder.new().end_parcel() == :no_barcode
 
 test "one whole sweep is one vote, which by default isn't enough" {
   var decoder = Decoder.new()
-  decoder.sweep(first())
+  decoder.sweep(a())
   expect "{decoder.end_parcel()}" == "incomplete ???????????????"
-  decoder.sweep(first(), times: 2)
-  expect decoder.end_parcel() == :label(first())
+  decoder.sweep(a(), times: 2)
+  expect decoder.end_parcel() == :label(a())
 }
 
 test "pieces from the start, middle and end are joined" {
   var decoder = Decoder.new()
-  decoder.sweep(first(), 0, 5, times: 2)
-  decoder.sweep(first(), 5, 12, times: 2)
-  decoder.sweep(first(), 12, 18, times: 2)
-  expect decoder.end_parcel() == :label(first())
+  decoder.sweep(a(), 0, 5, times: 2)
+  decoder.sweep(a(), 5, 12, times: 2)
+  decoder.sweep(a(), 12, 18, times: 2)
+  expect decoder.end_parcel() == :label(a())
 }
 
 test "pieces aren't joined across a gap" {
   var decoder = Decoder.new()
-  decoder.sweep(first(), 0, 8, times: 2)
+  decoder.sweep(a(), 0, 8, times: 2)
   expect "{decoder.end_parcel()}" == "incomplete .......????????"
-  decoder.sweep(first(), 8, 18, times: 2)
+  decoder.sweep(a(), 8, 18, times: 2)
   expect "{decoder.end_parcel()}" == "incomplete ???????........"
 }
 
 test "a gap in the middle of a sweep splits it" {
-  runs = draw(first())
+  runs = draw(a())
   var decoder = Decoder.new(1)
   decoder.push_all(:dark, runs[..60])
   expect "{decoder.end_parcel()}" == "incomplete ........???????"
@@ -50,19 +48,19 @@ test "a gap in the middle of a sweep splits it" {
 
 test "two labels are a conflict, and the next parcel isn't" {
   var decoder = Decoder.new()
-  decoder.sweep(first(), times: 50)
-  decoder.sweep(second(), 0, 8, times: 2)
-  decoder.sweep(second(), 9, 18, times: 2)
+  decoder.sweep(a(), times: 50)
+  decoder.sweep(b(), 0, 8, times: 2)
+  decoder.sweep(b(), 9, 18, times: 2)
   expect decoder.end_parcel() == :conflict
-  decoder.sweep(second(), times: 2)
-  expect decoder.end_parcel() == :label(second())
+  decoder.sweep(b(), times: 2)
+  expect decoder.end_parcel() == :label(b())
 }
 
 test "one sweep may cross two labels" {
-  other = each(first(), second())
+  other = each(a(), b())
   var decoder = Decoder.new(1)
-  decoder.push_all(:dark, draw(first()) + [20] + draw(other).reversed())
-  expect decoder.end_parcel() == if other == first() { :label(first()) } else { :conflict }
+  decoder.push_all(:dark, draw(a()) + [20] + draw(other).reversed())
+  expect decoder.end_parcel() == if other == a() { :label(a()) } else { :conflict }
 }
 
 test "a Code 128 beside a label doesn't dispute it" {
@@ -73,17 +71,12 @@ test "a Code 128 beside a label doesn't dispute it" {
 
   var decoder = Decoder.new()
   for _ in 0..2 {
-    decoder.sweep(first())
+    decoder.sweep(a())
     decoder.push_all(:dark, other)
     decoder.end_sweep()
   }
 
-  expect decoder.end_parcel() == :label(first())
-}
-
-fn random_label(edit rng: random.Rng) -> Label {
-  alphabet = "0123456789ABCDEFGHIJKLMNOPQRSTUVWXYZ-"
-  Label.parse(List.filled_by(13, _ => "{Char(alphabet[rng.below(37)])}").join(""))
+  expect decoder.end_parcel() == :label(a())
 }
 
 type Scale = u32 where 1 <= it <= 0xffff_ffff / 6
@@ -129,18 +122,18 @@ test "whatever came before a gap, the next parcel starts afresh" (steps: List<St
   for step in steps {
     match step {
       :run(shade, width) => decoder.push(shade, width)
-      :label_runs(count) => decoder.push_all(:dark, draw(second()).first_items(count))
+      :label_runs(count) => decoder.push_all(:dark, draw(b()).first_items(count))
       :end_sweep => decoder.end_sweep()
     }
   }
 
   _ = decoder.end_parcel()
-  decoder.sweep(first(), 1, 8)
+  decoder.sweep(a(), 1, 8)
   expect decoder.end_parcel() == :no_barcode
 }
 
 test "it doesn't matter how the runs are split among calls" {
-  runs = draw(first())
+  runs = draw(a())
   for split in 0..=runs.size {
     var decoder = Decoder.new(1)
     for at, width in runs[..split] {
@@ -148,7 +141,7 @@ test "it doesn't matter how the runs are split among calls" {
     }
 
     decoder.push_all(if split % 2 == 0 { :dark } else { :light }, runs[split..])
-    expect decoder.end_parcel() == :label(first())
+    expect decoder.end_parcel() == :label(a())
   }
 }
 
@@ -182,7 +175,7 @@ fn decoder_counts(events: [Event], batch: Int, speck_width: u32 = 0) -> plain.Co
 }
 
 test "a label isn't read across the end of a sweep, a width of 0 or a repeated shade" {
-  runs = alternating(draw(first()))
+  runs = alternating(draw(a()))
   batch = each(0, 200)
   for at in 1..runs.size - 2 {
     var breaks: List<List<Event>> = [[:end_sweep], [runs[at - 1]]]
@@ -204,7 +197,7 @@ fn opposite(shade: Shade) -> Shade {
 }
 
 test "two sweeps that would join into a whole label don't" {
-  runs = draw(first())
+  runs = draw(a())
   cut = each(20, 21)  // The first sweep ends on a space, or on a bar, of the third character.
   var decoder = Decoder.new(1)
   decoder.push_all(:dark, runs[..cut])
@@ -217,7 +210,7 @@ test "the decoder votes as the plain reader does on battered labels" {
   var rng = random.new(3)
   jitter = each(0.05, 0.15, 0.25)
   for _ in 0..4 {
-    sticker = conveyor.battered(conveyor.random_label(edit rng), edit rng)
+    sticker = conveyor.battered(random_label(edit rng), edit rng)
     sweeps = Sticker { ..sticker, jitter }.sweeps(edit rng)
     events = sweeps.flat_map(sweep => alternating(sweep) + [Event.end_sweep])
     expect decoder_counts(events, 1000) == plain.counts(events)
@@ -311,7 +304,7 @@ test "the decoder votes as the plain reader does on speckled sweeps" (seed: u32,
 
 test "specks that leave wide parts don't change a parcel's report" (seed: u32) {
   var rng = random.new(seed), dusty = Decoder.new(2, 4), clean = Decoder.new()
-  sticker = conveyor.battered(conveyor.random_label(edit rng), edit rng)
+  sticker = conveyor.battered(random_label(edit rng), edit rng)
   for sweep in sticker.sweeps(edit rng) {
     runs = sweep.map(width => width * 5)  // So no run is a speck to begin with.
     conveyor.sweep(edit clean, runs, 1)

@@ -1,7 +1,5 @@
 import random
-
-fn first() -> Label { Label.parse("PKG-0042-ZQ7X") }
-fn second() -> Label { Label.parse("1Z999AA101234") }
+import ./tests/parcels { a, b }
 
 fn Votes.add_times(edit self, times: Int, position: Position, character: Character) {
   for _ in 0..times { @add(position, character) }
@@ -17,50 +15,50 @@ test "every position needs enough votes" {
   min_votes = each(MinVotes(1), 2, 5)
   short = each(0..label_size)
   var votes = Votes.new(min_votes)
-  votes.see(first(), Int(min_votes) - 1)
-  votes.see(first(), 1, to: short)
-  votes.see(first(), 1, from: short + 1)
+  votes.see(a(), Int(min_votes) - 1)
+  votes.see(a(), 1, to: short)
+  votes.see(a(), 1, from: short + 1)
   expect "{votes.outcome()}" == "incomplete {".".repeat(short)}?{".".repeat(14 - short)}"
-  votes.see(first(), 1, short, short + 1)
-  expect votes.outcome() == :label(first())
+  votes.see(a(), 1, short, short + 1)
+  expect votes.outcome() == :label(a())
 }
 
 test "votes that disagree don't add up" {
   var votes = Votes.new(2)
-  votes.see(first(), 1)
-  votes.see(second(), 1)
+  votes.see(a(), 1)
+  votes.see(b(), 1)
   expect votes.outcome() is :incomplete(_)
 }
 
 test "halves of two labels fail the check" {
   var votes = Votes.new(2)
-  votes.see(first(), 2, to: 7)
-  votes.see(second(), 2, from: 7)
+  votes.see(a(), 2, to: 7)
+  votes.see(b(), 2, from: 7)
   expect votes.outcome() == :bad_check
 }
 
 test "a repeated misread has to be outvoted by four to one" {
   var votes = Votes.new(2)
-  votes.see(first(), 7)
+  votes.see(a(), 7)
   votes.add(3, 0)
-  expect votes.outcome() == :label(first())
+  expect votes.outcome() == :label(a())
   votes.add(3, 0)
   expect votes.outcome() == :disputed
-  votes.see(first(), 1)
-  expect votes.outcome() == :label(first())
+  votes.see(a(), 1)
+  expect votes.outcome() == :label(a())
 }
 
 test "a second label is a conflict, however badly it's outvoted" {
   var votes = Votes.new(2)
-  votes.see(first(), each(2, 9, 70_000))
-  votes.see(each(second(), Label.parse("PKG-0042-ZQ7Y")), 2)
+  votes.see(a(), each(2, 9, 70_000))
+  votes.see(each(b(), Label.parse("PKG-0042-ZQ7Y")), 2)
   expect votes.outcome() == :conflict
 }
 
 test "a count doesn't wrap around" {
   var votes = Votes.new(2)
-  votes.see(first(), 65_536)
-  expect votes.outcome() == :label(first())
+  votes.see(a(), 65_536)
+  expect votes.outcome() == :label(a())
 }
 
 test "a table with votes for everything is a conflict" {
@@ -111,7 +109,7 @@ test "the outcome is the plain version's" {
   var rng = random.new(1), kinds = Set<Text>()
   for _ in 0..1500 {
     var votes = Votes.new(MinVotes(1 + rng.below(3)))
-    votes.see(first(), rng.below(14), from: rng.below(8) / 7)
+    votes.see(a(), rng.below(14), from: rng.below(8) / 7)
     for _ in 0..rng.below(8) {
       most = if rng.chance(0.25) { 60 } else { 3 }
       votes.add_times(1 + rng.below(most), rng.below(15), Character(rng.below(37)))

@@ -2,9 +2,7 @@
 
 import stitcher { Decoder, Label, Outcome, draw }
 import ../demo/conveyor { sweep }
-
-fn a() -> Label { Label.parse("PKG-0042-ZQ7X") }
-fn b() -> Label { Label.parse("1Z999AN101234") }
+import ./parcels { a, b }
 
 // Each part is some runs, and how many times they're swept.
 fn outcome(parts: List<(List<u32>, Int)>) -> Outcome {

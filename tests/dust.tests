@@ -3,9 +3,7 @@
 
 import stitcher { Decoder, Label, Shade, draw }
 import ../demo/conveyor { sweep }
-
-fn a() -> Label { Label.parse("PKG-0042-ZQ7X") }
-fn b() -> Label { Label.parse("1Z999AN101234") }
+import ./parcels { a, b }
 
 fn clean(label: Label) -> List<u32> { draw(label).map(modules => modules * 20) }
 

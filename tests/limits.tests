@@ -4,6 +4,7 @@
 import random
 import stitcher { Decoder, Label, MinVotes, Outcome, draw }
 import ../demo/conveyor { Sticker, folded, sweep }
+import ./parcels { a, b }
 
 test "a fold that changes three characters can turn one label into another" {
   var decoder = Decoder.new(50)
@@ -13,7 +14,7 @@ test "a fold that changes three characters can turn one label into another" {
 
 test "five thousand sweeps can make one label a conflict, unless more votes are asked for" {
   var rng = random.new(7)
-  label = Label.parse("PKG-0042-ZQ7X")
+  label = a()
   sweeps = Sticker { label, tilt: 15.0, pitch: 0.02 }.sweeps(edit rng)
   for (min_votes, expected) in [(MinVotes(2), "conflict"), (MinVotes(5), "PKG-0042-ZQ7X")] {
     var decoder = Decoder.new(min_votes)
@@ -24,13 +25,13 @@ test "five thousand sweeps can make one label a conflict, unless more votes are 
 
 test "a lead of 9 to 1 is lost once the leader's count has stopped" {
   var decoder = Decoder.new()
-  sweep(edit decoder, draw(Label.parse("PKG-0042-ZQ7X")), 9 * 16_384)
+  sweep(edit decoder, draw(a()), 9 * 16_384)
   sweep(edit decoder, draw(Label.parse("AKG-0042-ZQ7X"))[..12], 16_384)
   expect decoder.end_parcel() == :disputed
 }
 
 test "a parcel that isn't listed and lacks three characters can be matched with a near serial" {
-  (own, near) = (Label.parse("PKG-0042-ZQ7X"), Label.parse("PKG-0114-ZQ7X"))
+  (own, near) = (a(), Label.parse("PKG-0114-ZQ7X"))
   others = conveyor.serial_labels("PKG-####-ZQ7X", 10_000).filter(label => label != own)
   var decoder = Decoder.new()
   conveyor.scan_without(edit decoder, own, 5, 8)
@@ -45,7 +46,7 @@ test "a parcel that isn't listed and lacks three characters can be matched with 
 }
 
 test "a parcel that isn't listed can be matched with another if one settled character is wrong" {
-  (own, near) = (Label.parse("PKG-0042-ZQ7X"), Label.parse("PKG-0114-ZQ7X"))
+  (own, near) = (a(), Label.parse("PKG-0114-ZQ7X"))
   var decoder = Decoder.new()
   sweep(edit decoder, draw(own)[..36] + draw(near)[36..42], 2)
   sweep(edit decoder, draw(own)[60..], 2)
@@ -76,17 +77,17 @@ test "the halves of two serial numbers can be joined into the right half's label
 }
 
 test "a stray that's repeated on a stopped belt outvotes the label, whatever min_votes is" {
-  label = Label.parse("PKG-0042-ZQ7X")
+  label = a()
   var decoder = Decoder.new(each(MinVotes(2), 5, 20))
   for (repeats, expected) in [(1000, Outcome.bad_check), (1, Outcome.label(label))] {
     sweep(edit decoder, draw(label), 20)
-    sweep(edit decoder, draw(Label.parse("1Z999AN101234"))[..12], repeats)
+    sweep(edit decoder, draw(b())[..12], repeats)
     expect decoder.end_parcel() == expected
   }
 }
 
 test "a faded label is lost once its narrowest bars are no wider than the speck width" {
-  label = Label.parse("PKG-0042-ZQ7X")
+  label = a()
   var runs = draw(label).map(modules => modules * 20)
   for at, edit width in runs {
     width = if at % 2 == 0 { width - 15 } else { width + 15 }

@@ -3,6 +3,7 @@
 import random
 import stitcher { Decoder, Label, MinVotes, draw }
 import ../demo/conveyor { folded, random_label, sweep }
+import ./parcels { a, b }
 
 test "a fold that changes two characters is refused" {
   var decoder = Decoder.new(each(MinVotes(2), 50))
@@ -12,8 +13,8 @@ test "a fold that changes two characters is refused" {
 
 test "parts of two torn labels that pass the first check together are refused" {
   var decoder = Decoder.new()
-  sweep(edit decoder, draw(Label.parse("PKG-0042-ZQ7X"))[..72], 8)
-  sweep(edit decoder, draw(Label.parse("1Z999AN101234"))[54..], 2)
+  sweep(edit decoder, draw(a())[..72], 8)
+  sweep(edit decoder, draw(b())[54..], 2)
   expect decoder.end_parcel() == :bad_check
 }
 

@@ -4,9 +4,8 @@
 import random
 import stitcher { Decoder, Label, MinVotes, Report, draw }
 import ../demo/conveyor { folded, serial_labels, sweep }
+import ./parcels { a, b }
 
-fn a() -> Label { Label.parse("PKG-0042-ZQ7X") }
-fn b() -> Label { Label.parse("1Z999AN101234") }
 fn c() -> Label { Label.parse("PKG-0042-ZR4Z") }  // Its checks are 6D, like A's.
 
 // Some runs, and how many times they're swept.
