@@ -3,7 +3,7 @@ import ./votes { MinVotes }
 
 const alphabet = "0123456789ABCDEFGHIJKLMNOPQRSTUVWXYZ-"
 
-// The plain versions follow the ticket's words, and work on the counts and on text.
+// The plain versions follow README.md's words, and work on the counts and on text.
 fn plain_enough(table: Votes, position: Int) -> List<Int> {
   List.filled_by(37, i => i).filter(i => table.counts[position][i] >= table.min_votes)
 }

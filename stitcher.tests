@@ -1,39 +1,36 @@
 import random
-import ./demo/conveyor { Sticker, random_label }
+import ./demo/conveyor { Sticker, random_label, sweep }
 import ./tests/parcels { a, b }
 import ./tests/plain { Event }
 
-// Sweeps over some of a label's 18 symbols. Numbers 0, 8 and 17 are the guards.
-fn Decoder.sweep(edit self, label: Label, from: Int = 0, to: Int = 18, times: Int = 1) {
-  for _ in 0..times {
-    @push_all(:dark, draw(label)[6 * from..6 * to])
-    @end_sweep()
-  }
+// The runs of some of a label's 18 symbols. Numbers 0, 8 and 17 are the guards.
+fn symbol_runs(label: Label, from: Int = 0, to: Int = 18) -> List<u32> {
+  copy draw(label)[6 * from..6 * to]
 }
 
 expect Decoder.new().end_parcel() == :no_barcode
 
 test "one whole sweep is one vote, which by default isn't enough" {
   var decoder = Decoder.new()
-  decoder.sweep(a())
+  sweep(edit decoder, symbol_runs(a()), 1)
   expect "{decoder.end_parcel()}" == "incomplete ???????????????"
-  decoder.sweep(a(), times: 2)
+  sweep(edit decoder, symbol_runs(a()), 2)
   expect decoder.end_parcel() == :label(a())
 }
 
 test "pieces from the start, middle and end are joined" {
   var decoder = Decoder.new()
-  decoder.sweep(a(), 0, 5, times: 2)
-  decoder.sweep(a(), 5, 12, times: 2)
-  decoder.sweep(a(), 12, 18, times: 2)
+  sweep(edit decoder, symbol_runs(a(), 0, 5), 2)
+  sweep(edit decoder, symbol_runs(a(), 5, 12), 2)
+  sweep(edit decoder, symbol_runs(a(), 12, 18), 2)
   expect decoder.end_parcel() == :label(a())
 }
 
 test "pieces aren't joined across a gap" {
   var decoder = Decoder.new()
-  decoder.sweep(a(), 0, 8, times: 2)
+  sweep(edit decoder, symbol_runs(a(), 0, 8), 2)
   expect "{decoder.end_parcel()}" == "incomplete .......????????"
-  decoder.sweep(a(), 8, 18, times: 2)
+  sweep(edit decoder, symbol_runs(a(), 8, 18), 2)
   expect "{decoder.end_parcel()}" == "incomplete ???????........"
 }
 
@@ -48,11 +45,11 @@ test "a gap in the middle of a sweep splits it" {
 
 test "two labels are a conflict, and the next parcel isn't" {
   var decoder = Decoder.new()
-  decoder.sweep(a(), times: 50)
-  decoder.sweep(b(), 0, 8, times: 2)
-  decoder.sweep(b(), 9, 18, times: 2)
+  sweep(edit decoder, symbol_runs(a()), 50)
+  sweep(edit decoder, symbol_runs(b(), 0, 8), 2)
+  sweep(edit decoder, symbol_runs(b(), 9, 18), 2)
   expect decoder.end_parcel() == :conflict
-  decoder.sweep(b(), times: 2)
+  sweep(edit decoder, symbol_runs(b()), 2)
   expect decoder.end_parcel() == :label(b())
 }
 
@@ -71,7 +68,7 @@ test "a Code 128 beside a label doesn't dispute it" {
 
   var decoder = Decoder.new()
   for _ in 0..2 {
-    decoder.sweep(a())
+    sweep(edit decoder, symbol_runs(a()), 1)
     decoder.push_all(:dark, other)
     decoder.end_sweep()
   }
@@ -93,9 +90,9 @@ test "any label is read at any scale, in either direction" (
   expect decoder.end_parcel() == :label(label)
 }
 
-fn votes_for(first_shade: Shade, widths: [u32], speck_width: u32 = 0) -> Votes {
+fn tally_after(widths: [u32], speck_width: u32 = 0) -> Votes {
   var decoder = Decoder.new(speck_width: speck_width)
-  decoder.push_all(first_shade, widths)
+  decoder.push_all(:dark, widths)
   decoder.ring.flush(edit decoder.tally)
   decoder.tally
 }
@@ -110,9 +107,9 @@ test "a damaged sweep gives the same votes backward, and at another scale" (seed
   }
 
   scale = u32(1 + rng.below(1_000_000))
-  expected = votes_for(:dark, runs).counts
-  expect votes_for(:dark, runs.reversed()).counts == expected
-  expect votes_for(:dark, runs.map(width => width * scale)).counts == expected
+  expected = tally_after(runs).counts
+  expect tally_after(runs.reversed()).counts == expected
+  expect tally_after(runs.map(width => width * scale)).counts == expected
 }
 
 type Step = run(Shade, u32) | label_runs(u8) | end_sweep
@@ -128,7 +125,7 @@ test "whatever came before a gap, the next parcel starts afresh" (steps: List<St
   }
 
   _ = decoder.end_parcel()
-  decoder.sweep(a(), 1, 8)
+  sweep(edit decoder, symbol_runs(a(), 1, 8), 1)
   expect decoder.end_parcel() == :no_barcode
 }
 
@@ -212,7 +209,7 @@ test "the decoder votes as the plain reader does on battered labels" {
   for _ in 0..4 {
     sticker = conveyor.battered(random_label(edit rng), edit rng)
     sweeps = Sticker { ..sticker, jitter }.sweeps(edit rng)
-    events = sweeps.flat_map(sweep => alternating(sweep) + [Event.end_sweep])
+    events = sweeps.flat_map(runs => alternating(runs) + [Event.end_sweep])
     expect decoder_counts(events, 1000) == plain.counts(events)
   }
 }
@@ -239,9 +236,9 @@ test "the decoder votes as the plain reader does on symbols in any order" (seed:
 test "the decoder votes as the plain reader does on broken sweeps" (seed: u32, batch: u8) {
   var rng = random.new(seed), events = List<Event>()
   for _ in 0..3 {
-    var sweep = jumble(edit rng)
-    if rng.chance(0.5) { sweep.reverse() }
-    events.extend(sweep[rng.below(8)..sweep.size - rng.below(8)])  // Either end may be light.
+    var runs = jumble(edit rng)
+    if rng.chance(0.5) { runs.reverse() }
+    events.extend(runs[rng.below(8)..runs.size - rng.below(8)])  // Either end may be light.
     if rng.chance(0.8) { events.push(:end_sweep) }
   }
 
@@ -280,16 +277,16 @@ test "a speckled sweep gives the same votes backward, and at another scale" (see
   var rng = random.new(seed)
   runs = speckled(edit rng)
   scale = u32(1 + rng.below(1_000_000))
-  expected = votes_for(:dark, runs, 8).counts
-  expect votes_for(:dark, runs.reversed(), 8).counts == expected
-  expect votes_for(:dark, runs.map(width => width * scale), 8 * scale).counts == expected
+  expected = tally_after(runs, 8).counts
+  expect tally_after(runs.reversed(), 8).counts == expected
+  expect tally_after(runs.map(width => width * scale), 8 * scale).counts == expected
 }
 
 test "the decoder votes as the plain reader does on speckled sweeps" (seed: u32, batch: u8) {
   var rng = random.new(seed), events = List<Event>()
   for _ in 0..3 {
-    sweep = alternating(speckled(edit rng))
-    events.extend(sweep[rng.below(8)..sweep.size - rng.below(8)])
+    runs = alternating(speckled(edit rng))
+    events.extend(runs[rng.below(8)..runs.size - rng.below(8)])
     if rng.chance(0.8) { events.push(:end_sweep) }
   }
 
@@ -305,10 +302,10 @@ test "the decoder votes as the plain reader does on speckled sweeps" (seed: u32,
 test "specks that leave wide parts don't change a parcel's report" (seed: u32) {
   var rng = random.new(seed), dusty = Decoder.new(2, 4), clean = Decoder.new()
   sticker = conveyor.battered(random_label(edit rng), edit rng)
-  for sweep in sticker.sweeps(edit rng) {
-    runs = sweep.map(width => width * 5)  // So no run is a speck to begin with.
-    conveyor.sweep(edit clean, runs, 1)
-    conveyor.sweep(edit dusty, runs.flat_map(width => split_by_specks(width, edit rng)), 1)
+  for scanned in sticker.sweeps(edit rng) {
+    runs = scanned.map(width => width * 5)  // So no run is a speck to begin with.
+    sweep(edit clean, runs, 1)
+    sweep(edit dusty, runs.flat_map(width => split_by_specks(width, edit rng)), 1)
   }
 
   expect dusty.end_parcel_with_report() == clean.end_parcel_with_report()

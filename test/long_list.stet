@@ -3,7 +3,7 @@
 import stitcher { Decoder, Label, Match, Report }
 import ../demo/conveyor
 
-// The ticket asks for a few milliseconds. The best of several tries allows for a busy machine.
+// A match takes about 1 ms. The best of several tries allows for a busy machine.
 const limit = 5ms
 
 fn report_without(label: Label, from: Int, to: Int) -> Report {

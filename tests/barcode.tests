@@ -1,15 +1,7 @@
 // The barcode and its rules, as a caller sees them. Runs are as drawn, and `min_votes` is 2.
 
-import stitcher { Decoder, Label, Outcome, draw }
-import ../demo/conveyor { sweep }
-import ./parcels { a, b }
-
-// Each part is some runs, and how many times they're swept.
-fn outcome(parts: List<(List<u32>, Int)>) -> Outcome {
-  var decoder = Decoder.new()
-  for (runs, times) in parts { sweep(edit decoder, runs, times) }
-  decoder.end_parcel()
-}
+import stitcher { Label, draw }
+import ./parcels { a, b, outcome_after }
 
 fn pattern(character: Str) -> List<u32> { copy draw(Label.parse(character.repeat(13)))[6..12] }
 
@@ -26,36 +18,36 @@ test "a label is 109 runs in 218 modules" {
 }
 
 test "the second check needs votes, and is never filled in" {
-  expect "{outcome([(copy draw(a())[..96], 2)])}" == "incomplete ..............?"
+  expect "{outcome_after([(copy draw(a())[..96], 2)])}" == "incomplete ..............?"
 }
 
 test "either check refuses a label by itself" {
   runs = draw(a())
-  expect outcome([(runs[..96] + pattern("0") + runs[102..], 2)]) == :bad_check
+  expect outcome_after([(runs[..96] + pattern("0") + runs[102..], 2)]) == :bad_check
 
   // With its checks swapped, it still adds up to a multiple of 37.
-  expect outcome([(runs[..90] + pattern("D") + pattern("6") + runs[102..], 2)]) == :bad_check
+  expect outcome_after([(runs[..90] + pattern("D") + pattern("6") + runs[102..], 2)]) == :bad_check
 }
 
 test "a label with no second check has its end guard too soon" {
   runs = draw(a())
-  expect "{outcome([(runs[..96] + runs[102..], 2)])}" == "incomplete .......????????"
+  expect "{outcome_after([(runs[..96] + runs[102..], 2)])}" == "incomplete .......????????"
 }
 
 test "a second label is a conflict, however seldom it was seen" {
-  expect outcome([(draw(a()), 1000), (draw(b()), 2)]) == :conflict
+  expect outcome_after([(draw(a()), 1000), (draw(b()), 2)]) == :conflict
 }
 
 test "a second label isn't a conflict unless it passes both checks" {
   runs = draw(Label.parse("PKG-0042-ZQ7Y"))
-  expect outcome([(draw(a()), 8), (runs, 2)]) == :conflict
+  expect outcome_after([(draw(a()), 8), (runs, 2)]) == :conflict
 
   // The rival passes the first check, but its only choice for the second is A's, which fails.
-  expect outcome([(draw(a()), 8), (copy runs[..96], 2)]) == :label(a())
+  expect outcome_after([(draw(a()), 8), (copy runs[..96], 2)]) == :label(a())
 }
 
 test "a partly seen second label has to be outvoted by four to one" {
   part = copy draw(b())[..24]
-  expect outcome([(draw(a()), 2), (part, 2)]) == :disputed
-  expect outcome([(draw(a()), 8), (part, 2)]) == :label(a())
+  expect outcome_after([(draw(a()), 2), (part, 2)]) == :disputed
+  expect outcome_after([(draw(a()), 8), (part, 2)]) == :label(a())
 }

@@ -1,9 +1,8 @@
-// Specks of dust, as a caller sees them. A module is 20 units, `min_votes` is 2, and the speck
-// width is 4 unless it's given.
+// Specks of dust, as a caller sees them. A module is 20 units.
 
 import stitcher { Decoder, Label, Shade, draw }
 import ../demo/conveyor { sweep }
-import ./parcels { a, b }
+import ./parcels { Part, a, b, outcome_after, report_after }
 
 fn clean(label: Label) -> List<u32> { draw(label).map(modules => modules * 20) }
 
@@ -12,23 +11,15 @@ fn dusty(label: Label) -> List<u32> {
   clean(label).flat_map(width => [width / 2 - 2, 4, width / 2 - 2])
 }
 
-// A, with these runs in place of its 25th, which is a bar of 60.
-fn a_with(runs: [u32]) -> List<u32> { clean(a())[..24] + runs + clean(a())[25..] }
-
-fn read_twice(runs: [u32], speck_width: u32 = 4) -> Text {
-  var decoder = Decoder.new(speck_width: speck_width)
-  sweep(edit decoder, runs, 2)
-  "{decoder.end_parcel()}"
-}
+// Two sweeps of A, with these runs in place of its 25th, which is a bar of 60.
+fn a_with(runs: [u32]) -> List<Part> { [(clean(a())[..24] + runs + clean(a())[25..], 2)] }
 
 test "a dusty label is read if the speck width covers its specks" {
-  var decoder = Decoder.new(speck_width: 4)
-  sweep(edit decoder, dusty(a()), 2)
-  report = decoder.end_parcel_with_report()
+  report = report_after([(dusty(a()), 2)], speck_width: 4)
   expect report.outcome == :label(a())
   expect report.reading() == "PKG-0042-ZQ7X6D"
   expect report.weakest_count == 2
-  expect read_twice(dusty(a()), 3) == "no barcode"
+  expect outcome_after([(dusty(a()), 2)], speck_width: 3) == :no_barcode
 
   var by_default = Decoder.new()
   sweep(edit by_default, dusty(a()), 2)
@@ -52,13 +43,14 @@ test "dusty runs may be divided among calls in any way" {
 }
 
 test "a run may have several specks" {
-  expect read_twice(a_with([18, 4, 16, 2, 20])) == "PKG-0042-ZQ7X"
-  expect read_twice(a_with([18, 4, 16, 2, 20]), 0) == "incomplete ...?..........."
-  expect read_twice(a_with([5] + List.filled(49, u32(1)) + [6])) == "PKG-0042-ZQ7X"
+  expect outcome_after(a_with([18, 4, 16, 2, 20]), speck_width: 4) == :label(a())
+  expect "{outcome_after(a_with([18, 4, 16, 2, 20]), speck_width: 0)}"
+    == "incomplete ...?..........."
+  expect outcome_after(a_with([5] + List.filled(49, u32(1)) + [6]), speck_width: 4) == :label(a())
 }
 
 test "nothing is joined across a glitch or the end of a sweep" {
-  expect read_twice(a_with([30, 0, 30])) == "incomplete ...?..........."
+  expect "{outcome_after(a_with([30, 0, 30]), speck_width: 4)}" == "incomplete ...?..........."
 
   is_ended = each(false, true)
   var decoder = Decoder.new(speck_width: 4)
@@ -73,10 +65,8 @@ test "nothing is joined across a glitch or the end of a sweep" {
 
 test "a dusty second label is a conflict" {
   (speck_width, expected) = each((u32(4), "conflict"), (u32(0), "PKG-0042-ZQ7X"))
-  var decoder = Decoder.new(speck_width: speck_width)
-  sweep(edit decoder, clean(a()), 2)
-  sweep(edit decoder, dusty(b()), 2)
-  expect "{decoder.end_parcel()}" == expected
+  parts = [(clean(a()), 2), (dusty(b()), 2)]
+  expect "{outcome_after(parts, speck_width: speck_width)}" == expected
 }
 
 test "the speck width lasts from parcel to parcel" {
@@ -95,25 +85,30 @@ test "a parcel's last run is joined though its sweep wasn't ended" {
   expect decoder.end_parcel() == :label(a())
 }
 
-// A's last 31 runs, with these in place of the end guard's widest bar.
-fn huge(scale: u32, bar: [u32]) -> List<u32> {
+// Two sweeps of A's last 31 runs, with these in place of the end guard's widest bar.
+fn huge(scale: u32, bar: [u32]) -> List<Part> {
   runs = draw(a())
-  runs[78..104].map(width => width * scale) + bar + runs[105..].map(width => width * scale)
+  before = runs[78..104].map(width => width * scale)
+  [(before + bar + runs[105..].map(width => width * scale), 2)]
 }
 
 test "a joined run that's too wide is a glitch" {
-  expect read_twice(huge(800_000_000, [2_399_999_998, 4, 2_399_999_998])) == "no barcode"
+  far_too_wide = huge(800_000_000, [2_399_999_998, 4, 2_399_999_998])
+  expect outcome_after(far_too_wide, speck_width: 4) == :no_barcode
 
   // The widest run is 4,294,967,295.
   half: u32 = 2_147_483_646
-  expect read_twice(huge(715_827_882, [half, 3, half])) == "incomplete ???????????...."
-  expect read_twice(huge(715_827_882, [half, 4, half])) == "no barcode"
+  widest = huge(715_827_882, [half, 3, half])
+  expect "{outcome_after(widest, speck_width: 4)}" == "incomplete ???????????...."
+  expect outcome_after(huge(715_827_882, [half, 4, half]), speck_width: 4) == :no_barcode
 
   // What's joined to it after that doesn't start a new run.
-  expect read_twice(huge(715_827_882, [half, 4, half, 4, half, 3, half])) == "no barcode"
+  continued = huge(715_827_882, [half, 4, half, 4, half, 3, half])
+  expect outcome_after(continued, speck_width: 4) == :no_barcode
 }
 
 test "at the widest speck width, everything is a speck" {
-  expect read_twice(clean(a()), 0xffff_ffff) == "no barcode"
-  expect read_twice(List.filled(1000, u32(0xffff_ffff)), 0xffff_ffff) == "no barcode"
+  expect outcome_after([(clean(a()), 2)], speck_width: 0xffff_ffff) == :no_barcode
+  expect outcome_after([(List.filled(1000, u32(0xffff_ffff)), 2)], speck_width: 0xffff_ffff)
+    == :no_barcode
 }

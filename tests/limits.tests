@@ -4,12 +4,11 @@
 import random
 import stitcher { Decoder, Label, MinVotes, Outcome, draw }
 import ../demo/conveyor { Sticker, folded, sweep }
-import ./parcels { a, b }
+import ./parcels { a, b, outcome_after, report_after }
 
 test "a fold that changes three characters can turn one label into another" {
-  var decoder = Decoder.new(50)
-  sweep(edit decoder, folded(Label.parse("58BV3PD9U2QHR"), 57, 75), 50)
-  expect "{decoder.end_parcel()}" == "58BBQMD9U2QHR"
+  outcome = outcome_after([(folded(Label.parse("58BV3PD9U2QHR"), 57, 75), 50)], min_votes: 50)
+  expect "{outcome}" == "58BBQMD9U2QHR"
 }
 
 test "five thousand sweeps can make one label a conflict, unless more votes are asked for" {
@@ -24,10 +23,11 @@ test "five thousand sweeps can make one label a conflict, unless more votes are 
 }
 
 test "a lead of 9 to 1 is lost once the leader's count has stopped" {
-  var decoder = Decoder.new()
-  sweep(edit decoder, draw(a()), 9 * 16_384)
-  sweep(edit decoder, draw(Label.parse("AKG-0042-ZQ7X"))[..12], 16_384)
-  expect decoder.end_parcel() == :disputed
+  outcome = outcome_after([
+    (draw(a()), 9 * 16_384),
+    (copy draw(Label.parse("AKG-0042-ZQ7X"))[..12], 16_384),
+  ])
+  expect outcome == :disputed
 }
 
 test "a parcel that isn't listed and lacks three characters can be matched with a near serial" {
@@ -47,19 +47,14 @@ test "a parcel that isn't listed and lacks three characters can be matched with 
 
 test "a parcel that isn't listed can be matched with another if one settled character is wrong" {
   (own, near) = (a(), Label.parse("PKG-0114-ZQ7X"))
-  var decoder = Decoder.new()
-  sweep(edit decoder, draw(own)[..36] + draw(near)[36..42], 2)
-  sweep(edit decoder, draw(own)[60..], 2)
-  report = decoder.end_parcel_with_report()
+  report = report_after([(draw(own)[..36] + draw(near)[36..42], 2), (copy draw(own)[60..], 2)])
   expect report.reading() == "PKG-01??-ZQ7X6D"
   expect report.match_with([near]) == :matched(near)
   expect report.match_with([own, near]) == :ambiguous
 }
 
 test "a listed parcel can be matched with another if two settled characters are wrong" {
-  var decoder = Decoder.new()
-  sweep(edit decoder, folded(Label.parse("1Z999AN106041"), 168, 200), 2)
-  report = decoder.end_parcel_with_report()
+  report = report_after([(folded(Label.parse("1Z999AN106041"), 168, 200), 2)])
   expect report.reading() == "1Z999AN10604?DL"
   listed = conveyor.serial_labels("1Z999AN10####", 10_000)
   expect "{report.match_with(listed)}" == "matched 1Z999AN106047"
@@ -70,10 +65,11 @@ test "the halves of two serial numbers can be joined into the right half's label
     ("1Z999AN101234", "1Z999AN105678", "1Z999AN105678"),
     ("PKG-1027-ZQ7X", "PKG-0302-ZQ7X", "PKG-1022-ZQ7X"),
   )
-  var decoder = Decoder.new()
-  sweep(edit decoder, draw(Label.parse(left))[..54], 2)
-  sweep(edit decoder, draw(Label.parse(right))[48..], 2)
-  expect "{decoder.end_parcel()}" == expected
+  outcome = outcome_after([
+    (copy draw(Label.parse(left))[..54], 2),
+    (copy draw(Label.parse(right))[48..], 2),
+  ])
+  expect "{outcome}" == expected
 }
 
 test "a stray that's repeated on a stopped belt outvotes the label, whatever min_votes is" {
@@ -94,9 +90,8 @@ test "a faded label is lost once its narrowest bars are no wider than the speck 
   }
 
   for (speck_width, is_read) in [(u32(0), true), (u32(4), true), (u32(5), false)] {
-    var decoder = Decoder.new(speck_width: speck_width)
-    sweep(edit decoder, runs, 2)
-    expect decoder.end_parcel() == if is_read { :label(label) } else { :no_barcode }
+    outcome = outcome_after([(runs, 2)], speck_width: speck_width)
+    expect outcome == if is_read { :label(label) } else { :no_barcode }
   }
 }
 
@@ -104,8 +99,6 @@ test "a label with no second check can be misread if it's seen in two pieces" {
   drawn = draw(Label.parse("PKG-7253-JWSH"))
   runs = drawn[..96] + drawn[102..]
   expect runs.size == 103
-  var decoder = Decoder.new()
-  sweep(edit decoder, runs[..78], 2)
-  sweep(edit decoder, runs[72..], 2)
-  expect "{decoder.end_parcel()}" == "PKG-7253-JWWS"
+  outcome = outcome_after([(copy runs[..78], 2), (copy runs[72..], 2)])
+  expect "{outcome}" == "PKG-7253-JWWS"
 }

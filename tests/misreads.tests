@@ -3,19 +3,16 @@
 import random
 import stitcher { Decoder, Label, MinVotes, draw }
 import ../demo/conveyor { folded, random_label, sweep }
-import ./parcels { a, b }
+import ./parcels { a, b, outcome_after }
 
 test "a fold that changes two characters is refused" {
-  var decoder = Decoder.new(each(MinVotes(2), 50))
-  sweep(edit decoder, folded(Label.parse("PKG-8572-ZQ7X"), 49, 65), 50)
-  expect decoder.end_parcel() == :bad_check
+  runs = folded(Label.parse("PKG-8572-ZQ7X"), 49, 65)
+  expect outcome_after([(runs, 50)], min_votes: each(MinVotes(2), 50)) == :bad_check
 }
 
 test "parts of two torn labels that pass the first check together are refused" {
-  var decoder = Decoder.new()
-  sweep(edit decoder, draw(a())[..72], 8)
-  sweep(edit decoder, draw(b())[54..], 2)
-  expect decoder.end_parcel() == :bad_check
+  outcome = outcome_after([(copy draw(a())[..72], 8), (copy draw(b())[54..], 2)])
+  expect outcome == :bad_check
 }
 
 // Three or more wrong characters pass 1 time in 1,369, so about 4 of these are expected.

@@ -2,27 +2,14 @@
 // given.
 
 import random
-import stitcher { Decoder, Label, MinVotes, Report, draw }
-import ../demo/conveyor { folded, serial_labels, sweep }
-import ./parcels { a, b }
+import stitcher { Decoder, Label, Report, draw }
+import ../demo/conveyor { folded, serial_labels }
+import ./parcels { Part, a, b, report_after, sweep_parts }
 
 fn c() -> Label { Label.parse("PKG-0042-ZR4Z") }  // Its checks are 6D, like A's.
 
-// Some runs, and how many times they're swept.
-type Part = (List<u32>, Int)
-
 fn scratched(label: Label, passes: Int) -> List<Part> {
   [(copy draw(label)[..24], passes), (copy draw(label)[30..], passes)]
-}
-
-fn Decoder.see(edit self, parts: [Part]) {
-  for (runs, times) in parts { sweep(edit self, runs, times) }
-}
-
-fn report_on(parts: List<Part>, min_votes: MinVotes = 2) -> Report {
-  var decoder = Decoder.new(min_votes)
-  decoder.see(parts)
-  decoder.end_parcel_with_report()
 }
 
 fn summary(report: Report) -> Text {
@@ -30,7 +17,7 @@ fn summary(report: Report) -> Text {
 }
 
 test "a label that's read" {
-  report = report_on([(draw(a()), 3), (copy draw(a())[..54], 2)])
+  report = report_after([(draw(a()), 3), (copy draw(a())[..54], 2)])
   expect summary(report) == "PKG-0042-ZQ7X, PKG-0042-ZQ7X6D, 3"
   expect "{report.match_with([b(), a()])}" == "expected PKG-0042-ZQ7X"
   expect "{report.match_with([b()])}" == "unexpected PKG-0042-ZQ7X"
@@ -39,7 +26,7 @@ test "a label that's read" {
 
 test "a scratched label" {
   var decoder = Decoder.new()
-  decoder.see(scratched(a(), 2))
+  sweep_parts(edit decoder, scratched(a(), 2))
   report = decoder.end_parcel_with_report()
 
   // The report is the same before and after the decoder goes on to read B.
@@ -48,13 +35,13 @@ test "a scratched label" {
     expect "{report.match_with([b(), a(), a()])}" == "matched PKG-0042-ZQ7X"
     expect "{report.match_with([b()])}" == "unmatched"
     expect "{report.match_with([a()], max_unsettled: 0)}" == "too little"
-    decoder.see([(draw(b()), 2)])
+    sweep_parts(edit decoder, [(draw(b()), 2)])
     expect decoder.end_parcel() == :label(b())
   }
 }
 
 test "a label that lacks three characters" {
-  report = report_on([(copy draw(a())[..72], 2), (copy draw(a())[90..], 2)])
+  report = report_after([(copy draw(a())[..72], 2), (copy draw(a())[90..], 2)])
   expect summary(report) == "incomplete ..........???.., PKG-0042-Z???6D, 2"
   expect report.match_with([a()]) == :too_little
   expect report.match_with([a(), b()], 3) == :matched(a())
@@ -65,14 +52,14 @@ test "a label that lacks three characters" {
 }
 
 test "a label that's disputed by part of another" {
-  report = report_on([(draw(a()), 2), (copy draw(b())[..24], 2)])
+  report = report_after([(draw(a()), 2), (copy draw(b())[..24], 2)])
   expect summary(report) == "disputed, ***-0042-ZQ7X6D, 2"
   expect report.match_with([a(), b()]) == :too_little
   expect report.match_with([a(), b()], 3) == :matched(a())
 }
 
 test "a scratched label that outvotes another" {
-  report = report_on(scratched(a(), 8) + scratched(c(), 2))
+  report = report_after(scratched(a(), 8) + scratched(c(), 2))
   expect summary(report) == "incomplete ...?..........., PKG?0042-ZQ7X6D, 8"
   expect report.match_with([a()]) == :matched(a())
   expect report.match_with([a(), c()]) == :ambiguous
@@ -81,7 +68,7 @@ test "a scratched label that outvotes another" {
 }
 
 test "a conflict" {
-  report = report_on([(draw(a()), 1000), (draw(b()), 2)])
+  report = report_after([(draw(a()), 1000), (draw(b()), 2)])
   expect summary(report) == "conflict, PKG-0042-ZQ7X6D, 1000"
   expect "{report.match_with([a()], 7)}" == "conflict"
   expect report.match_with([], 0) == :conflict
@@ -89,7 +76,7 @@ test "a conflict" {
 
 test "a label with a bad check" {
   zero = copy draw(Label.parse("0000000000000"))[6..12]
-  report = report_on([(draw(a())[..96] + zero + draw(a())[102..], 2)])
+  report = report_after([(draw(a())[..96] + zero + draw(a())[102..], 2)])
   expect report.outcome == :bad_check
   expect report.reading() == "PKG-0042-ZQ7X60"
   expect report.weakest_count == 2
@@ -97,29 +84,29 @@ test "a label with a bad check" {
 }
 
 test "a parcel with no runs" {
-  report = report_on([])
+  report = report_after([])
   expect summary(report) == "no barcode, ???????????????, 0"
   expect report.match_with([a()], 7) == :too_little
 }
 
 test "two positions may be unsettled by default, and seven at most" {
-  expect report_on([(copy draw(a())[..90], 2)]).match_with([a()]) == :matched(a())
-  expect report_on([(copy draw(a())[..84], 2)]).match_with([a()]) == :too_little
-  expect report_on([(copy draw(a())[48..], 2)]).match_with([a()], 7) == :matched(a())
-  expect report_on([(copy draw(a())[..54], 2)]).match_with([a()], 7) == :too_little
+  expect report_after([(copy draw(a())[..90], 2)]).match_with([a()]) == :matched(a())
+  expect report_after([(copy draw(a())[..84], 2)]).match_with([a()]) == :too_little
+  expect report_after([(copy draw(a())[48..], 2)]).match_with([a()], 7) == :matched(a())
+  expect report_after([(copy draw(a())[..54], 2)]).match_with([a()], 7) == :too_little
   expect stitcher.MaxUnsettled.of(each(-1, 8)) is none
 }
 
 test "enough votes is by the decoder that made the report" {
   parts = scratched(a(), 12) + scratched(c(), 2)
-  expect report_on(parts, 2).match_with([a(), c()]) == :ambiguous
-  expect report_on(parts, 3).match_with([a(), c()]) == :matched(a())
+  expect report_after(parts, 2).match_with([a(), c()]) == :ambiguous
+  expect report_after(parts, 3).match_with([a(), c()]) == :matched(a())
 }
 
 test "the weakest count leaves out positions that aren't settled" {
-  expect summary(report_on([(draw(a()), 1)])) == "incomplete ???????????????, ???????????????, 0"
-  expect report_on(scratched(a(), 5) + [(draw(a()), 1)]).weakest_count == 6
-  expect report_on([(copy draw(a())[..24], 2), (copy draw(b())[..24], 2)]).weakest_count == 0
+  expect summary(report_after([(draw(a()), 1)])) == "incomplete ???????????????, ???????????????, 0"
+  expect report_after(scratched(a(), 5) + [(draw(a()), 1)]).weakest_count == 6
+  expect report_after([(copy draw(a())[..24], 2), (copy draw(b())[..24], 2)]).weakest_count == 0
 }
 
 test "a report takes in a sweep that wasn't ended, and the next parcel starts afresh" {
@@ -128,7 +115,7 @@ test "a report takes in a sweep that wasn't ended, and the next parcel starts af
   expect decoder.end_parcel_with_report().reading() == "PKG-0042???????"
   decoder.push_all(:dark, draw(a())[60..])
   expect decoder.end_parcel_with_report().reading() == "????????-ZQ7X6D"
-  expect decoder.end_parcel_with_report() == report_on([], 1)
+  expect decoder.end_parcel_with_report() == report_after([], 1)
 }
 
 test "a report has the outcome that end_parcel gives, whatever came before" (seed: u32) {
@@ -141,11 +128,11 @@ test "a report has the outcome that end_parcel gives, whatever came before" (see
       parts.push((if rng.chance(0.5) { copy runs[..cut] } else { copy runs[cut..] }, rng.below(9)))
     }
 
-    reporting.see(parts)
-    plain.see(parts)
+    sweep_parts(edit reporting, parts)
+    sweep_parts(edit plain, parts)
     report = reporting.end_parcel_with_report()
     expect report.outcome == plain.end_parcel()
-    expect report == report_on(parts)
+    expect report == report_after(parts)
     _ = report.match_with([a(), b(), c()], 7)
   }
 }
@@ -155,7 +142,7 @@ fn list_z() -> List<Label> { serial_labels("1Z999AN10####", 10_000) }
 
 test "a fold doesn't match a parcel with its neighbor" {
   (own, neighbor) = (Label.parse("PKG-4037-ZQ7X"), Label.parse("PKG-3317-ZQ7X"))
-  report = report_on([(folded(own, 68, 88), 2)])
+  report = report_after([(folded(own, 68, 88), 2)])
   expect report.reading() == "PKG-3??7-ZQ7XNP"
   expect "{report.match_with(list_p())}" == "ambiguous"
   expect report.match_with([own, neighbor]) == :ambiguous
@@ -164,19 +151,19 @@ test "a fold doesn't match a parcel with its neighbor" {
   expect report.match_with([neighbor, neighbor]) == :matched(neighbor)
 }
 
-test "nor does a fold, if the serial ends the text" {
-  report = report_on([(folded(Label.parse("1Z999AN105416"), 153, 174), 2)])
+test "a fold doesn't match a parcel with its neighbor when the serial ends the text" {
+  report = report_after([(folded(Label.parse("1Z999AN105416"), 153, 174), 2)])
   expect "{report.match_with(list_z())}" == "ambiguous"
 }
 
 test "two specks don't match a parcel with its neighbor" {
   runs = draw(Label.parse("1Z999AN101671")).map(modules => modules * 20)
-  report = report_on([(runs[..89] + [21, 4, 35] + runs[90..101] + [17, 2, 1] + runs[102..], 2)])
+  report = report_after([(runs[..89] + [21, 4, 35] + runs[90..101] + [17, 2, 1] + runs[102..], 2)])
   expect "{report.match_with(list_z())}" == "ambiguous"
 }
 
 test "a label that lacks one settled character stops a match, and one that lacks two doesn't" {
-  report = report_on([(copy draw(a())[..36], 2), (copy draw(a())[48..], 2)])
+  report = report_after([(copy draw(a())[..36], 2), (copy draw(a())[48..], 2)])
   expect report.reading() == "PKG-0??2-ZQ7X6D"
   limit = each(2..=7)
   expect report.match_with([a(), Label.parse("PKG-0114-ZQ7X")], limit) == :ambiguous
@@ -184,12 +171,12 @@ test "a label that lacks one settled character stops a match, and one that lacks
 }
 
 test "with one position unsettled, no other label is close" {
-  report = report_on([(copy draw(a())[..36], 2), (copy draw(a())[42..], 2)])
+  report = report_after([(copy draw(a())[..36], 2), (copy draw(a())[42..], 2)])
   expect report.match_with(list_p()) == :matched(a())
 }
 
 test "a close label needn't have votes where a position is disputed, and is never matched" {
-  report = report_on([(draw(a()), 2), (copy draw(b())[..24], 2)])
+  report = report_after([(draw(a()), 2), (copy draw(b())[..24], 2)])
   close = Label.parse("ASN-0042-ZQ7X")  // Its checks are 6D, like A's.
   expect report.reading() == "***-0042-ZQ7X6D"
   expect report.match_with([a(), b()], 3) == :matched(a())
@@ -198,7 +185,7 @@ test "a close label needn't have votes where a position is disputed, and is neve
 }
 
 test "close labels are unmatched if none fits" {
-  report = report_on([(copy draw(a())[..36], 2), (copy draw(a())[48..], 2)])
+  report = report_after([(copy draw(a())[..36], 2), (copy draw(a())[48..], 2)])
   close = [Label.parse("PKG-0122-ZQ7X"), Label.parse("PKG-0452-ZQ7X")]  // With checks 6E and 1D.
   expect close.all(label => report.match_with([label, a()]) == :ambiguous)
   expect report.match_with(close) == :unmatched
@@ -215,7 +202,7 @@ test "a listed parcel with one wrong character is never taken for another" {
     runs = draw(own)[..wrong] + draw(other)[wrong..wrong + 6] + draw(own)[wrong + 6..]
     before = copy runs[..conveyor.first_run(from)]
     after = copy runs[conveyor.first_run(from + lost - 1) + 6..]
-    answer = report_on([(before, 2), (after, 2)]).match_with(listed, 7)
+    answer = report_after([(before, 2), (after, 2)]).match_with(listed, 7)
     if answer is :expected(label) | :unexpected(label) | :matched(label) {
       expect "{label}" == "{own}"
       matched += 1
