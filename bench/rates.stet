@@ -3,6 +3,7 @@
 import random { Rng }
 import stitcher { Decoder, Label, MinVotes, Outcome, draw }
 import ../demo/conveyor { Sticker, random_label, sweep }
+import ../demo/pieces { left_half, right_half, without_second_check }
 
 // Counts the outcomes of some parcels. `scan` shows one to the decoder, and is given its label.
 fn measure(
@@ -58,8 +59,8 @@ fn measure_halves(pattern: Str, pairs: Int) {
   var rng = random.new(1), decoder = Decoder.new(), kinds = Map<Text, Int>()
   for _ in 0..pairs {
     (left, right) = (labels[rng.below(labels.size)], labels[rng.below(labels.size)])
-    sweep(edit decoder, draw(left)[..54], 2)
-    sweep(edit decoder, draw(right)[48..], 2)
+    sweep(edit decoder, left_half(left), 2)
+    sweep(edit decoder, right_half(right), 2)
     kinds.increment(match decoder.end_parcel() {
       :label(label) if label == right => "the right half's label"
       :label(label) if label == left => "the left half's label"
@@ -83,22 +84,22 @@ fn main() {
 
   measure("a fold of up to 36 modules", 10_000_000, 2, conveyor.scan_folded)
   measure("no second check, in two pieces", 100_000, 2, (edit decoder, label, edit _) => {
-    runs = draw(label)[..96] + draw(label)[102..]
+    runs = without_second_check(label)
     sweep(edit decoder, runs[..78], 2)
     sweep(edit decoder, runs[72..], 2)
   })
 
   measure("halves of two labels", 1_000_000, 2, (edit decoder, label, edit rng) => {
-    sweep(edit decoder, draw(label)[..54], 2)
-    sweep(edit decoder, draw(random_label(edit rng))[48..], 2)
+    sweep(edit decoder, left_half(label), 2)
+    sweep(edit decoder, right_half(random_label(edit rng)), 2)
   })
 
   for pattern in ["PKG-####-ZQ7X", "1Z999AN10####"] { measure_halves(pattern, 1_000_000) }
   for times in [2, 8] {
     measure("{times} sweeps, and 2 of half another", 20_000, 2, (edit decoder, label, edit rng) => {
-      other = draw(random_label(edit rng))
+      other = random_label(edit rng)
       sweep(edit decoder, draw(label), times)
-      sweep(edit decoder, if rng.chance(0.5) { other[..54] } else { other[48..] }, 2)
+      sweep(edit decoder, if rng.chance(0.5) { left_half(other) } else { right_half(other) }, 2)
     })
   }
 

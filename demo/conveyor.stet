@@ -3,6 +3,7 @@
 
 import random { Rng }
 import stitcher { Decoder, Label }
+import ./pieces { runs_after, runs_before }
 
 const length = 218.0
 const height = 40.0
@@ -143,14 +144,8 @@ pub fn serial_labels(pattern: Str, count: Size) -> List<Label> {
 // Sweeps twice over all but the characters at positions `from..to`, as if a scratch had taken
 // those.
 pub fn scan_without(edit decoder: Decoder, label: Label, from: Int, to: Int) {
-  runs = stitcher.draw(label)
-  sweep(edit decoder, runs[..first_run(from)], 2)
-  sweep(edit decoder, runs[first_run(to - 1) + 6..], 2)
-}
-
-// Where a character's six runs start. The middle guard comes before position 7.
-pub fn first_run(position: Int) -> Int {
-  6 * (position + if position < 7 { 1 } else { 2 })
+  sweep(edit decoder, runs_before(label, from), 2)
+  sweep(edit decoder, runs_after(label, to - 1), 2)
 }
 
 // A label that's tilted too far for any one sweep, and is also creased, badly inked and partly

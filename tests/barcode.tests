@@ -1,13 +1,18 @@
 // The barcode and its rules, as a caller sees them. Runs are as drawn, and `min_votes` is 2.
 
 import stitcher { Label, draw }
+import ../demo/pieces {
+  first_check, runs_after, runs_at, runs_before, second_check, without_second_check,
+}
 import ./parcels { a, b, outcome_after }
 
-fn pattern(character: Str) -> List<u32> { copy draw(Label.parse(character.repeat(13)))[6..12] }
+fn pattern(character: Str) -> List<u32> { runs_at(Label.parse(character.repeat(13)), 0) }
 
 test "the two checks are drawn after the text" {
   (text, checks) = each(("PKG-0042-ZQ7X", "6D"), ("0000000000000", "1-"), ("-------------", "TL"))
-  expect draw(Label.parse(text))[90..102] == pattern(checks[..1]) + pattern(checks[1..])
+  label = Label.parse(text)
+  expect runs_at(label, first_check) == pattern(checks[..1])
+  expect runs_at(label, second_check) == pattern(checks[1..])
 }
 
 test "a label is 109 runs in 218 modules" {
@@ -18,20 +23,23 @@ test "a label is 109 runs in 218 modules" {
 }
 
 test "the second check needs votes, and is never filled in" {
-  expect "{outcome_after([(copy draw(a())[..96], 2)])}" == "incomplete ..............?"
+  expect "{outcome_after([(runs_before(a(), second_check), 2)])}" == "incomplete ..............?"
+}
+
+// A, with these in place of its checks, which are 6 and D.
+fn a_with_checks(first: Str, second: Str) -> List<u32> {
+  runs_before(a(), first_check) + pattern(first) + pattern(second) + runs_after(a(), second_check)
 }
 
 test "either check refuses a label by itself" {
-  runs = draw(a())
-  expect outcome_after([(runs[..96] + pattern("0") + runs[102..], 2)]) == :bad_check
+  expect outcome_after([(a_with_checks("6", "0"), 2)]) == :bad_check
 
   // With its checks swapped, it still adds up to a multiple of 37.
-  expect outcome_after([(runs[..90] + pattern("D") + pattern("6") + runs[102..], 2)]) == :bad_check
+  expect outcome_after([(a_with_checks("D", "6"), 2)]) == :bad_check
 }
 
 test "a label with no second check has its end guard too soon" {
-  runs = draw(a())
-  expect "{outcome_after([(runs[..96] + runs[102..], 2)])}" == "incomplete .......????????"
+  expect "{outcome_after([(without_second_check(a()), 2)])}" == "incomplete .......????????"
 }
 
 test "a second label is a conflict, however seldom it was seen" {
@@ -39,15 +47,15 @@ test "a second label is a conflict, however seldom it was seen" {
 }
 
 test "a second label isn't a conflict unless it passes both checks" {
-  runs = draw(Label.parse("PKG-0042-ZQ7Y"))
-  expect outcome_after([(draw(a()), 8), (runs, 2)]) == :conflict
+  other = Label.parse("PKG-0042-ZQ7Y")
+  expect outcome_after([(draw(a()), 8), (draw(other), 2)]) == :conflict
 
-  // The rival passes the first check, but its only choice for the second is A's, which fails.
-  expect outcome_after([(draw(a()), 8), (copy runs[..96], 2)]) == :label(a())
+  // The other passes the first check, but its only choice for the second is A's, which fails.
+  expect outcome_after([(draw(a()), 8), (runs_before(other, second_check), 2)]) == :label(a())
 }
 
 test "a partly seen second label has to be outvoted by four to one" {
-  part = copy draw(b())[..24]
+  part = runs_before(b(), 3)
   expect outcome_after([(draw(a()), 2), (part, 2)]) == :disputed
   expect outcome_after([(draw(a()), 8), (part, 2)]) == :label(a())
 }

@@ -4,6 +4,9 @@
 import random
 import stitcher { Decoder, Label, MinVotes, Outcome, draw }
 import ../demo/conveyor { Sticker, folded, sweep }
+import ../demo/pieces {
+  left_half, right_half, runs_after, runs_at, runs_before, without_second_check,
+}
 import ./parcels { a, b, outcome_after, report_after }
 
 test "a fold that changes three characters can turn one label into another" {
@@ -23,10 +26,8 @@ test "five thousand sweeps can make one label a conflict, unless more votes are 
 }
 
 test "a lead of 9 to 1 is lost once the leader's count has stopped" {
-  outcome = outcome_after([
-    (draw(a()), 9 * 16_384),
-    (copy draw(Label.parse("AKG-0042-ZQ7X"))[..12], 16_384),
-  ])
+  outcome =
+    outcome_after([(draw(a()), 9 * 16_384), (runs_before(Label.parse("AKG-0042-ZQ7X"), 1), 16_384)])
   expect outcome == :disputed
 }
 
@@ -47,7 +48,7 @@ test "a parcel that isn't listed and lacks three characters can be matched with 
 
 test "a parcel that isn't listed can be matched with another if one settled character is wrong" {
   (own, near) = (a(), Label.parse("PKG-0114-ZQ7X"))
-  report = report_after([(draw(own)[..36] + draw(near)[36..42], 2), (copy draw(own)[60..], 2)])
+  report = report_after([(runs_before(own, 5) + runs_at(near, 5), 2), (runs_after(own, 7), 2)])
   expect report.reading() == "PKG-01??-ZQ7X6D"
   expect report.match_with([near]) == :matched(near)
   expect report.match_with([own, near]) == :ambiguous
@@ -65,10 +66,7 @@ test "the halves of two serial numbers can be joined into the right half's label
     ("1Z999AN101234", "1Z999AN105678", "1Z999AN105678"),
     ("PKG-1027-ZQ7X", "PKG-0302-ZQ7X", "PKG-1022-ZQ7X"),
   )
-  outcome = outcome_after([
-    (copy draw(Label.parse(left))[..54], 2),
-    (copy draw(Label.parse(right))[48..], 2),
-  ])
+  outcome = outcome_after([(left_half(Label.parse(left)), 2), (right_half(Label.parse(right)), 2)])
   expect "{outcome}" == expected
 }
 
@@ -77,7 +75,7 @@ test "a stray that's repeated on a stopped belt outvotes the label, whatever min
   var decoder = Decoder.new(each(MinVotes(2), 5, 20))
   for (repeats, expected) in [(1000, Outcome.bad_check), (1, Outcome.label(label))] {
     sweep(edit decoder, draw(label), 20)
-    sweep(edit decoder, draw(b())[..12], repeats)
+    sweep(edit decoder, runs_before(b(), 1), repeats)
     expect decoder.end_parcel() == expected
   }
 }
@@ -96,8 +94,7 @@ test "a faded label is lost once its narrowest bars are no wider than the speck 
 }
 
 test "a label with no second check can be misread if it's seen in two pieces" {
-  drawn = draw(Label.parse("PKG-7253-JWSH"))
-  runs = drawn[..96] + drawn[102..]
+  runs = without_second_check(Label.parse("PKG-7253-JWSH"))
   expect runs.size == 103
   outcome = outcome_after([(copy runs[..78], 2), (copy runs[72..], 2)])
   expect "{outcome}" == "PKG-7253-JWWS"

@@ -4,12 +4,16 @@
 import random
 import stitcher { Decoder, Label, Report, draw }
 import ../demo/conveyor { folded, serial_labels }
+import ../demo/pieces {
+  first_check, first_run, left_half, right_half, runs_after, runs_at, runs_before, runs_per_symbol,
+  second_check,
+}
 import ./parcels { Part, a, b, report_after, sweep_parts }
 
 fn c() -> Label { Label.parse("PKG-0042-ZR4Z") }  // Its checks are 6D, like A's.
 
 fn scratched(label: Label, passes: Int) -> List<Part> {
-  [(copy draw(label)[..24], passes), (copy draw(label)[30..], passes)]
+  [(runs_before(label, 3), passes), (runs_after(label, 3), passes)]
 }
 
 fn summary(report: Report) -> Text {
@@ -17,7 +21,7 @@ fn summary(report: Report) -> Text {
 }
 
 test "a label that's read" {
-  report = report_after([(draw(a()), 3), (copy draw(a())[..54], 2)])
+  report = report_after([(draw(a()), 3), (left_half(a()), 2)])
   expect summary(report) == "PKG-0042-ZQ7X, PKG-0042-ZQ7X6D, 3"
   expect "{report.match_with([b(), a()])}" == "expected PKG-0042-ZQ7X"
   expect "{report.match_with([b()])}" == "unexpected PKG-0042-ZQ7X"
@@ -41,7 +45,7 @@ test "a scratched label" {
 }
 
 test "a label that lacks three characters" {
-  report = report_after([(copy draw(a())[..72], 2), (copy draw(a())[90..], 2)])
+  report = report_after([(runs_before(a(), 10), 2), (runs_after(a(), 12), 2)])
   expect summary(report) == "incomplete ..........???.., PKG-0042-Z???6D, 2"
   expect report.match_with([a()]) == :too_little
   expect report.match_with([a(), b()], 3) == :matched(a())
@@ -52,7 +56,7 @@ test "a label that lacks three characters" {
 }
 
 test "a label that's disputed by part of another" {
-  report = report_after([(draw(a()), 2), (copy draw(b())[..24], 2)])
+  report = report_after([(draw(a()), 2), (runs_before(b(), 3), 2)])
   expect summary(report) == "disputed, ***-0042-ZQ7X6D, 2"
   expect report.match_with([a(), b()]) == :too_little
   expect report.match_with([a(), b()], 3) == :matched(a())
@@ -75,8 +79,9 @@ test "a conflict" {
 }
 
 test "a label with a bad check" {
-  zero = copy draw(Label.parse("0000000000000"))[6..12]
-  report = report_after([(draw(a())[..96] + zero + draw(a())[102..], 2)])
+  zero = runs_at(Label.parse("0000000000000"), 0)
+  report =
+    report_after([(runs_before(a(), second_check) + zero + runs_after(a(), second_check), 2)])
   expect report.outcome == :bad_check
   expect report.reading() == "PKG-0042-ZQ7X60"
   expect report.weakest_count == 2
@@ -90,10 +95,10 @@ test "a parcel with no runs" {
 }
 
 test "two positions may be unsettled by default, and seven at most" {
-  expect report_after([(copy draw(a())[..90], 2)]).match_with([a()]) == :matched(a())
-  expect report_after([(copy draw(a())[..84], 2)]).match_with([a()]) == :too_little
-  expect report_after([(copy draw(a())[48..], 2)]).match_with([a()], 7) == :matched(a())
-  expect report_after([(copy draw(a())[..54], 2)]).match_with([a()], 7) == :too_little
+  expect report_after([(runs_before(a(), first_check), 2)]).match_with([a()]) == :matched(a())
+  expect report_after([(runs_before(a(), 12), 2)]).match_with([a()]) == :too_little
+  expect report_after([(right_half(a()), 2)]).match_with([a()], 7) == :matched(a())
+  expect report_after([(left_half(a()), 2)]).match_with([a()], 7) == :too_little
   expect stitcher.MaxUnsettled.of(each(-1, 8)) is none
 }
 
@@ -106,14 +111,14 @@ test "enough votes is by the decoder that made the report" {
 test "the weakest count leaves out positions that aren't settled" {
   expect summary(report_after([(draw(a()), 1)])) == "incomplete ???????????????, ???????????????, 0"
   expect report_after(scratched(a(), 5) + [(draw(a()), 1)]).weakest_count == 6
-  expect report_after([(copy draw(a())[..24], 2), (copy draw(b())[..24], 2)]).weakest_count == 0
+  expect report_after([(runs_before(a(), 3), 2), (runs_before(b(), 3), 2)]).weakest_count == 0
 }
 
 test "a report takes in a sweep that wasn't ended, and the next parcel starts afresh" {
   var decoder = Decoder.new(1)
-  decoder.push_all(:dark, draw(a())[..60])
+  decoder.push_all(:dark, runs_before(a(), 8))
   expect decoder.end_parcel_with_report().reading() == "PKG-0042???????"
-  decoder.push_all(:dark, draw(a())[60..])
+  decoder.push_all(:dark, runs_after(a(), 7))
   expect decoder.end_parcel_with_report().reading() == "????????-ZQ7X6D"
   expect decoder.end_parcel_with_report() == report_after([], 1)
 }
@@ -163,7 +168,7 @@ test "two specks don't match a parcel with its neighbor" {
 }
 
 test "a label that lacks one settled character stops a match, and one that lacks two doesn't" {
-  report = report_after([(copy draw(a())[..36], 2), (copy draw(a())[48..], 2)])
+  report = report_after([(runs_before(a(), 5), 2), (runs_after(a(), 6), 2)])
   expect report.reading() == "PKG-0??2-ZQ7X6D"
   limit = each(2..=7)
   expect report.match_with([a(), Label.parse("PKG-0114-ZQ7X")], limit) == :ambiguous
@@ -171,12 +176,12 @@ test "a label that lacks one settled character stops a match, and one that lacks
 }
 
 test "with one position unsettled, no other label is close" {
-  report = report_after([(copy draw(a())[..36], 2), (copy draw(a())[42..], 2)])
+  report = report_after([(runs_before(a(), 5), 2), (runs_after(a(), 5), 2)])
   expect report.match_with(list_p()) == :matched(a())
 }
 
 test "a close label needn't have votes where a position is disputed, and is never matched" {
-  report = report_after([(draw(a()), 2), (copy draw(b())[..24], 2)])
+  report = report_after([(draw(a()), 2), (runs_before(b(), 3), 2)])
   close = Label.parse("ASN-0042-ZQ7X")  // Its checks are 6D, like A's.
   expect report.reading() == "***-0042-ZQ7X6D"
   expect report.match_with([a(), b()], 3) == :matched(a())
@@ -185,7 +190,7 @@ test "a close label needn't have votes where a position is disputed, and is neve
 }
 
 test "close labels are unmatched if none fits" {
-  report = report_after([(copy draw(a())[..36], 2), (copy draw(a())[48..], 2)])
+  report = report_after([(runs_before(a(), 5), 2), (runs_after(a(), 6), 2)])
   close = [Label.parse("PKG-0122-ZQ7X"), Label.parse("PKG-0452-ZQ7X")]  // With checks 6E and 1D.
   expect close.all(label => report.match_with([label, a()]) == :ambiguous)
   expect report.match_with(close) == :unmatched
@@ -198,10 +203,10 @@ test "a listed parcel with one wrong character is never taken for another" {
   for _ in 0..1000 {
     (own, other) = (listed[rng.below(1000)], listed[rng.below(1000)])
     (from, lost) = (rng.below(13), 1 + rng.below(3))
-    wrong = conveyor.first_run(rng.below(15))
-    runs = draw(own)[..wrong] + draw(other)[wrong..wrong + 6] + draw(own)[wrong + 6..]
-    before = copy runs[..conveyor.first_run(from)]
-    after = copy runs[conveyor.first_run(from + lost - 1) + 6..]
+    wrong = rng.below(15)
+    runs = runs_before(own, wrong) + runs_at(other, wrong) + runs_after(own, wrong)
+    before = copy runs[..first_run(from)]
+    after = copy runs[first_run(from + lost - 1) + runs_per_symbol..]
     answer = report_after([(before, 2), (after, 2)]).match_with(listed, 7)
     if answer is :expected(label) | :unexpected(label) | :matched(label) {
       expect "{label}" == "{own}"
