@@ -1,10 +1,10 @@
 // The barcode and its rules, as a caller sees them. Runs are as drawn, and `min_votes` is 2.
 
-import stitcher { Label, draw }
+import stitcher { Decoder, Label, draw }
 import ../demo/pieces {
   first_check, runs_after, runs_at, runs_before, second_check, without_second_check,
 }
-import ./parcels { a, b, outcome_after }
+import ./parcels { a, b, draw_at, outcome_after, report_after }
 
 fn pattern(character: Str) -> List<u32> { runs_at(Label.parse(character.repeat(13)), 0) }
 
@@ -58,4 +58,22 @@ test "a partly seen second label has to be outvoted by four to one" {
   part = runs_before(b(), 3)
   expect outcome_after([(draw(a()), 2), (part, 2)]) == :disputed
   expect outcome_after([(draw(a()), 8), (part, 2)]) == :label(a())
+}
+
+test "two copies of a label in one sweep add up, whatever their directions and scales" {
+  report = report_after([(draw(a()) + [20] + draw_at(a(), 3).reversed(), 1)])
+  expect report.outcome == :label(a())
+  expect report.weakest_count == 2
+}
+
+test "a label with its shades swapped is no barcode" {
+  var decoder = Decoder.new()
+  for _ in 0..2 {
+    decoder.push_all(:light, draw(a()))
+    decoder.end_sweep()
+  }
+
+  report = decoder.end_parcel_with_report()
+  expect report.outcome == :no_barcode
+  expect report.weakest_count == 0
 }

@@ -2,13 +2,15 @@
 
 import stitcher { Decoder, Label, Shade, draw }
 import ../demo/conveyor { sweep }
-import ./parcels { Part, a, b, outcome_after, report_after }
+import ../demo/pieces { runs_after, runs_before }
+import ./parcels { Part, a, b, draw_at, outcome_after, report_after }
 
-fn clean(label: Label) -> List<u32> { draw(label).map(modules => modules * 20) }
+fn clean(label: Label) -> List<u32> { draw_at(label, 20) }
+fn dusty(label: Label) -> List<u32> { dusty_piece(draw(label)) }
 
-// Every run has a speck of 4 in its middle.
-fn dusty(label: Label) -> List<u32> {
-  clean(label).flat_map(width => [width / 2 - 2, 4, width / 2 - 2])
+// Scales some runs as drawn, and puts a speck of 4 in the middle of each.
+fn dusty_piece(piece: [u32]) -> List<u32> {
+  piece.map(modules => modules * 20).flat_map(width => [width / 2 - 2, 4, width / 2 - 2])
 }
 
 // Two sweeps of A, with these runs in place of its 25th, which is a bar of 60.
@@ -67,6 +69,17 @@ test "a dusty second label is a conflict" {
   (speck_width, expected) = each((u32(4), "conflict"), (u32(0), "PKG-0042-ZQ7X"))
   parts = [(clean(a()), 2), (dusty(b()), 2)]
   expect "{outcome_after(parts, speck_width: speck_width)}" == expected
+}
+
+test "a dusty label that's also scratched is matched if the speck width covers its specks" {
+  parts: List<Part> = [(dusty_piece(runs_before(a(), 3)), 2), (dusty_piece(runs_after(a(), 3)), 2)]
+  report = report_after(parts, speck_width: 4)
+  expect report.reading() == "PKG?0042-ZQ7X6D"
+  expect "{report.match_with([b(), a()])}" == "matched PKG-0042-ZQ7X"
+
+  unjoined = report_after(parts, speck_width: 0)
+  expect unjoined.outcome == :no_barcode
+  expect unjoined.match_with([b(), a()]) == :too_little
 }
 
 test "the speck width lasts from parcel to parcel" {

@@ -7,7 +7,7 @@ import ../demo/conveyor { Sticker, folded, sweep }
 import ../demo/pieces {
   left_half, right_half, runs_after, runs_at, runs_before, without_second_check,
 }
-import ./parcels { a, b, outcome_after, report_after }
+import ./parcels { Part, a, b, draw_at, outcome_after, report_after }
 
 test "a fold that changes three characters can turn one label into another" {
   outcome = outcome_after([(folded(Label.parse("58BV3PD9U2QHR"), 57, 75), 50)], min_votes: 50)
@@ -80,17 +80,50 @@ test "a stray that's repeated on a stopped belt outvotes the label, whatever min
   }
 }
 
-test "a faded label is lost once its narrowest bars are no wider than the speck width" {
-  label = a()
-  var runs = draw(label).map(modules => modules * 20)
+// A at 20 units to a module, with each bar wider by `ink`, and each space narrower by as much.
+fn inked(ink: Int) -> List<u32> {
+  var runs = draw_at(a(), 20)
   for at, edit width in runs {
-    width = if at % 2 == 0 { width - 15 } else { width + 15 }
+    width = u32(Int(width) + if at % 2 == 0 { ink } else { -ink })
   }
 
-  for (speck_width, is_read) in [(u32(0), true), (u32(4), true), (u32(5), false)] {
-    outcome = outcome_after([(runs, 2)], speck_width: speck_width)
-    expect outcome == if is_read { :label(label) } else { :no_barcode }
-  }
+  runs
+}
+
+test "a faded label is lost once its narrowest bars are no wider than the speck width" {
+  expect outcome_after([(inked(-15), 2)], speck_width: each(u32(0), 4)) == :label(a())
+  expect outcome_after([(inked(-15), 2)], speck_width: 5) == :no_barcode
+}
+
+test "spreading ink loses a label once its narrowest spaces are no wider than the speck width" {
+  expect outcome_after([(inked(15), 2)], speck_width: each(u32(0), 4)) == :label(a())
+  expect outcome_after([(inked(15), 2)], speck_width: 5) == :no_barcode
+}
+
+test "a speck width that's too large hides a smaller second label" {
+  parts: List<Part> = [(draw_at(a(), 20), 2), (draw_at(b(), 5), 2)]
+  expect outcome_after(parts, speck_width: each(u32(0), 4)) == :conflict
+  expect outcome_after(parts, speck_width: 5) == :label(a())
+}
+
+test "a scratch that makes the middle guard read backward can make one label a conflict" {
+  label = Label.parse("PKG-1328-ZQ7X")
+  runs = draw_at(label, 4)
+  expect runs[51..53] == [4, 8]
+  times = each(MinVotes(2), 50)
+  report = report_after([(runs[..51] + [11, 1] + runs[53..], Int(times))], min_votes: times)
+  expect report.outcome == :conflict
+  expect report.match_with([label]) == :conflict
+}
+
+test "if two labels start alike, the right half of one is a conflict, and its left half isn't" {
+  other = Label.parse("1Z999AN105678")
+  (half, expected) =
+    each((right_half(other), Outcome.conflict), (left_half(other), Outcome.label(b())))
+  report = report_after([(draw(b()), 100), (half, 2)])
+  expect report.outcome == expected
+  expect report.reading() == "1Z999AN101234DS"
+  expect report.weakest_count == 100
 }
 
 test "a label with no second check can be misread if it's seen in two pieces" {

@@ -1,10 +1,15 @@
 // The labels that the tests share, and how they send a parcel past a decoder.
 
-import stitcher { Decoder, Label, MinVotes, Outcome, Report }
+import stitcher { Decoder, Label, MinVotes, Outcome, Report, draw }
 import ../demo/conveyor { sweep }
 
 pub fn a() -> Label { Label.parse("PKG-0042-ZQ7X") }
 pub fn b() -> Label { Label.parse("1Z999AN101234") }
+
+// A label's runs, at this many units to a module.
+pub fn draw_at(label: Label, units: u32) -> List<u32> {
+  draw(label).map(modules => modules * units)
+}
 
 // Some runs, and how many times they're swept.
 pub type Part = (List<u32>, Int)

@@ -8,7 +8,7 @@ import ../demo/pieces {
   first_check, first_run, left_half, right_half, runs_after, runs_at, runs_before, runs_per_symbol,
   second_check,
 }
-import ./parcels { Part, a, b, report_after, sweep_parts }
+import ./parcels { Part, a, b, draw_at, report_after, sweep_parts }
 
 fn c() -> Label { Label.parse("PKG-0042-ZR4Z") }  // Its checks are 6D, like A's.
 
@@ -162,7 +162,7 @@ test "a fold doesn't match a parcel with its neighbor when the serial ends the t
 }
 
 test "two specks don't match a parcel with its neighbor" {
-  runs = draw(Label.parse("1Z999AN101671")).map(modules => modules * 20)
+  runs = draw_at(Label.parse("1Z999AN101671"), 20)
   report = report_after([(runs[..89] + [21, 4, 35] + runs[90..101] + [17, 2, 1] + runs[102..], 2)])
   expect "{report.match_with(list_z())}" == "ambiguous"
 }
