@@ -49,11 +49,11 @@ pub Report is Equal
 internal spec fn Report.describes(self, table: Votes) -> Bool {
   (every p: Position {
     are_candidates(@candidates[p], table, p)
-      and is_winner(@settled[p], table, p)
+      and is_settled_character(@settled[p], table, p)
       and is_shown_as(@shown[p], table, p)
   })
     and is_weakest(@weakest_count, table)
-    and if @outcome is :label(label) { table.settles_on(label.characters) }
+    and if @outcome is :label(label) { table.settles_everywhere_on(label.characters) }
 }
 
 spec fn are_candidates(bits: u64, table: Votes, p: Position) -> Bool {
@@ -61,13 +61,13 @@ spec fn are_candidates(bits: u64, table: Votes, p: Position) -> Bool {
     and every c: Character { has_bit(bits, c) == (table.counts[p][c] >= table.min_votes) }
 }
 
-spec fn is_winner(winner: Character?, table: Votes, p: Position) -> Bool {
-  every c: Character { (winner == c) == table.wins(p, c) }
+spec fn is_settled_character(settled: Character?, table: Votes, p: Position) -> Bool {
+  every c: Character { (settled == c) == table.is_settled_on(p, c) }
 }
 
 spec fn is_shown_as(mark: Ascii, table: Votes, p: Position) -> Bool {
-  if table.has_winner_at(p) {
-    any c: Character { table.wins(p, c) and mark == letter(c) }
+  if table.is_settled(p) {
+    any c: Character { table.is_settled_on(p, c) and mark == letter(c) }
   } else {
     mark == if table.has_enough_at(p) { '*' } else { '?' }
   }
@@ -77,11 +77,11 @@ spec fn is_shown_as(mark: Ascii, table: Votes, p: Position) -> Bool {
 spec fn is_weakest(count: u16, table: Votes) -> Bool {
   (every p: Position {
     every c: Character {
-      if table.wins(p, c) { 0 < count <= table.counts[p][c] }
+      if table.is_settled_on(p, c) { 0 < count <= table.counts[p][c] }
     }
   })
     and (count == 0 or any p: Position {
-      any c: Character { table.wins(p, c) and count == table.counts[p][c] }
+      any c: Character { table.is_settled_on(p, c) and count == table.counts[p][c] }
     })
 }
 
@@ -93,10 +93,12 @@ internal fn report_on(table: Votes) -> Report {
   var settled: [Character?; label_size] = [none; label_size], candidates = [u64(0); label_size]
   for position, counts in table.counts {
     candidates[position] = candidates_at(table, position)
-    settled[position] = table.winner_at(position)
-    if settled[position] is some(winner) {
-      shown[position] = letter(winner)
-      if weakest_count == 0 or counts[winner] < weakest_count { weakest_count = counts[winner] }
+    settled[position] = table.settled_character(position)
+    if settled[position] is some(character) {
+      shown[position] = letter(character)
+      if weakest_count == 0 or counts[character] < weakest_count {
+        weakest_count = counts[character]
+      }
     } else if candidates[position] != 0 {
       shown[position] = '*'
     }
@@ -136,7 +138,7 @@ pub fn Report.match_with(self, listed: [Label], max_unsettled: MaxUnsettled = 2)
   claim never allocates
   claim terminates
   claim Report.fits.calls.size <= listed.size
-  claim Report.settled_against.calls.size <= listed.size + 1
+  claim Report.lacked_count.calls.size <= listed.size + 1
 
   claim if @outcome is :label(label) {
     result == if listed.has(label) { Match.expected(label) } else { Match.unexpected(label) }
@@ -152,7 +154,7 @@ pub fn Report.match_with(self, listed: [Label], max_unsettled: MaxUnsettled = 2)
   // A parcel that lacks at most two characters is never sent to another's address, listed or not.
   claim every table: Votes {
     every own: Label {
-      if @describes(table) and table.unsettled() <= 2 and table.settles_only_on(own) {
+      if @describes(table) and table.unsettled_count() <= 2 and table.settles_only_on(own) {
         match result {
           :expected(label) | :unexpected(label) | :matched(label) => label == own
           else => true
@@ -168,7 +170,7 @@ pub fn Report.match_with(self, listed: [Label], max_unsettled: MaxUnsettled = 2)
   // Nor is a listed parcel with one wrong character, however many it lacks.
   claim every table: Votes {
     every own in listed {
-      if @describes(table) and table.settled_against(own) <= 1 {
+      if @describes(table) and table.lacked_count(own) <= 1 {
         match result {
           :expected(label) | :unexpected(label) | :matched(label) => label == own
           else => true
@@ -178,7 +180,10 @@ pub fn Report.match_with(self, listed: [Label], max_unsettled: MaxUnsettled = 2)
   } by {
     // A label that's read has no gaps, so it's within one character of the parcel's own.
     if result is :expected(label) | :unexpected(label) {
-      prove if @describes(table) { table.unsettled() == 0 and table.settles_only_on(label) }
+      prove if @describes(table) {
+        table.unsettled_count() == 0 and table.settles_only_on(label)
+      }
+
       two_faults_leave_one_label(table, label, own)
     }
   }
@@ -188,7 +193,7 @@ pub fn Report.match_with(self, listed: [Label], max_unsettled: MaxUnsettled = 2)
   }
 
   if @outcome is :conflict { return :conflict }
-  if @unsettled() > max_unsettled { return :too_little }
+  if @unsettled_count() > max_unsettled { return :too_little }
 
   // A label that was outvoted can't be matched, but it still makes another that fits ambiguous.
   var found: Label? = none
@@ -204,19 +209,19 @@ pub fn Report.match_with(self, listed: [Label], max_unsettled: MaxUnsettled = 2)
   }
 
   label = found else return :unmatched
-  if @settled_against(label) > 0 { return :unmatched }
+  if @lacked_count(label) > 0 { return :unmatched }
 
   // Two unsettled positions use up both checks. So if another label is close, with all the settled
   // characters or all but one, a single misread could have turned it into this one.
-  if listed.any(other => other != label and @settled_against(other) <= 1) { return :ambiguous }
+  if listed.any(other => other != label and @lacked_count(other) <= 1) { return :ambiguous }
   :matched(label)
 }
 
 // Whether this is the answer for a parcel that's neither read nor a conflict.
 spec fn follows_votes(answer: Match, table: Votes, listed: [Label], max_unsettled: Int) -> Bool {
-  if table.unsettled() > max_unsettled { return answer is :too_little }
+  if table.unsettled_count() > max_unsettled { return answer is :too_little }
   if any a in listed {
-    any b in listed { a != b and table.admits(a) and table.admits(b) }
+    any b in listed { a != b and table.fits(a) and table.fits(b) }
   } {
     return answer is :ambiguous
   }
@@ -224,31 +229,31 @@ spec fn follows_votes(answer: Match, table: Votes, listed: [Label], max_unsettle
   match answer {
     :matched(label) => {
       listed.has(label)
-        and table.admits(label)
+        and table.fits(label)
         and table.settles_only_on(label)
-        and not has_close_rival(table, listed, label)
+        and not has_other_close_label(table, listed, label)
     }
     :ambiguous => any label in listed {
-      table.admits(label) and table.settles_only_on(label) and has_close_rival(table, listed, label)
+      table.fits(label)
+        and table.settles_only_on(label)
+        and has_other_close_label(table, listed, label)
     }
-    :unmatched => every label in listed {
-      not (table.admits(label) and table.settles_only_on(label))
-    }
+    :unmatched => every label in listed { not (table.fits(label) and table.settles_only_on(label)) }
     else => false
   }
 }
 
 // Whether a different listed label has all the settled characters, or all but one.
-spec fn has_close_rival(table: Votes, listed: [Label], label: Label) -> Bool {
-  any other in listed { other != label and table.settled_against(other) <= 1 }
+spec fn has_other_close_label(table: Votes, listed: [Label], label: Label) -> Bool {
+  any other in listed { other != label and table.lacked_count(other) <= 1 }
 }
 
-fn Report.unsettled(self) -> Int {
+fn Report.unsettled_count(self) -> Int {
   claim every table: Votes {
-    if @describes(table) { result == table.unsettled() }
+    if @describes(table) { result == table.unsettled_count() }
   } by {
     prove if @describes(table) {
-      every p in 0..label_size { (@settled[p] is none) == not table.has_winner_at(p) }
+      every p in 0..label_size { (@settled[p] is none) == not table.is_settled(p) }
     }
   }
 
@@ -258,7 +263,7 @@ fn Report.unsettled(self) -> Int {
 // Whether the label's own character has enough votes wherever any character has.
 fn Report.fits(self, label: Label) -> Bool {
   claim every table: Votes {
-    if @describes(table) { result == table.admits(label) }
+    if @describes(table) { result == table.fits(label) }
   }
 
   for position, bits in @candidates {
@@ -269,10 +274,10 @@ fn Report.fits(self, label: Label) -> Bool {
 }
 
 // How many of the settled characters the label lacks.
-fn Report.settled_against(self, label: Label) -> Int {
+fn Report.lacked_count(self, label: Label) -> Int {
   claim every table: Votes {
     if @describes(table) {
-      result == table.settled_against(label) and (result == 0) == table.settles_only_on(label)
+      result == table.lacked_count(label) and (result == 0) == table.settles_only_on(label)
     }
   }
 
@@ -281,7 +286,7 @@ fn Report.settled_against(self, label: Label) -> Int {
     invariant every table: Votes {
       if @describes(table) {
         lacked == range_list(0, position)
-          .count(p => table.has_winner_at(p) and not table.wins(p, label.characters[p]))
+          .count(p => table.is_settled(p) and not table.is_settled_on(p, label.characters[p]))
       }
     }
 
@@ -294,18 +299,20 @@ fn Report.settled_against(self, label: Label) -> Int {
 // Two labels differ in three positions. If a has every settled character, those can only be ones
 // that are unsettled, or settled against b.
 proof fn two_faults_leave_one_label(table: Votes, a: Label, b: Label) {
-  claim if table.settles_only_on(a) and table.unsettled() + table.settled_against(b) <= 2 { a == b }
+  claim if table.settles_only_on(a) and table.unsettled_count() + table.lacked_count(b) <= 2 {
+    a == b
+  }
 
   labels.labels_are_far_apart(a.characters, b.characters)
 }
 
 // So with at most one position unsettled, no match is ever lost to a close label.
-pub proof fn one_gap_leaves_no_close_rival(table: Votes, listed: [Label], label: Label) {
-  require table.unsettled() <= 1, table.settles_only_on(label)
+pub proof fn one_gap_leaves_no_other_label_close(table: Votes, listed: [Label], label: Label) {
+  require table.unsettled_count() <= 1, table.settles_only_on(label)
 
-  claim not has_close_rival(table, listed, label)
+  claim not has_other_close_label(table, listed, label)
 
-  prove every other in listed { other == label or table.settled_against(other) > 1 } by {
+  prove every other in listed { other == label or table.lacked_count(other) > 1 } by {
     two_faults_leave_one_label(table, label, other)
   }
 }

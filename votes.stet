@@ -101,27 +101,27 @@ pub spec fn Votes.has_enough_everywhere(self) -> Bool {
 }
 
 // Whether a character has enough votes, and leads by 4 to 1 every rival that has enough too.
-pub spec fn Votes.wins(self, position: Position, character: Character) -> Bool {
+pub spec fn Votes.is_settled_on(self, position: Position, character: Character) -> Bool {
   counts = @counts[position]
   counts[character] >= @min_votes and every rival: Character {
     rival == character or counts[rival] < @min_votes or counts[character] >= 4 * counts[rival]
   }
 }
 
-pub spec fn Votes.has_winner_at(self, position: Position) -> Bool {
-  any c: Character { @wins(position, c) }
+pub spec fn Votes.is_settled(self, position: Position) -> Bool {
+  any c: Character { @is_settled_on(position, c) }
 }
 
-pub spec fn Votes.settles_on(self, reading: Characters) -> Bool {
-  every p in 0..label_size { @wins(p, reading[p]) }
+pub spec fn Votes.settles_everywhere_on(self, reading: Characters) -> Bool {
+  every p in 0..label_size { @is_settled_on(p, reading[p]) }
 }
 
-pub spec fn Votes.unsettled(self) -> Int {
-  range_list(0, label_size).count(p => not @has_winner_at(p))
+pub spec fn Votes.unsettled_count(self) -> Int {
+  range_list(0, label_size).count(p => not @is_settled(p))
 }
 
 // Whether a label's own character has enough votes at every position where any character has.
-pub spec fn Votes.admits(self, label: Label) -> Bool {
+pub spec fn Votes.fits(self, label: Label) -> Bool {
   every p in 0..label_size {
     not @has_enough_at(p) or @counts[p][label.characters[p]] >= @min_votes
   }
@@ -131,14 +131,15 @@ pub spec fn Votes.admits(self, label: Label) -> Bool {
 pub spec fn Votes.settles_only_on(self, label: Label) -> Bool {
   every p in 0..label_size {
     every c: Character {
-      if @wins(p, c) { c == label.characters[p] }
+      if @is_settled_on(p, c) { c == label.characters[p] }
     }
   }
 }
 
 // How many of the settled characters this label lacks.
-pub spec fn Votes.settled_against(self, label: Label) -> Int {
-  range_list(0, label_size).count(p => @has_winner_at(p) and not @wins(p, label.characters[p]))
+pub spec fn Votes.lacked_count(self, label: Label) -> Int {
+  range_list(0, label_size)
+    .count(p => @is_settled(p) and not @is_settled_on(p, label.characters[p]))
 }
 
 pub fn Votes.outcome(self) -> Outcome {
@@ -163,11 +164,11 @@ pub fn Votes.outcome(self) -> Outcome {
 
   // Short of a conflict, the 4 to 1 rule picks the characters, and the checks only judge them.
   claim if @has_enough_everywhere() and result is not :conflict {
-    (result is :disputed) == any p in 0..label_size { not @has_winner_at(p) }
+    (result is :disputed) == any p in 0..label_size { not @is_settled(p) }
   }
 
   claim every reading: Characters {
-    if @settles_on(reading) and result is not :conflict {
+    if @settles_everywhere_on(reading) and result is not :conflict {
       if passes_checks(reading) {
         result is :label(label) and label.characters == reading
       } else {
@@ -176,7 +177,7 @@ pub fn Votes.outcome(self) -> Outcome {
     }
   }
 
-  claim if result is :label(label) { @settles_on(label.characters) }
+  claim if result is :label(label) { @settles_everywhere_on(label.characters) }
   claim next_remainders.calls.size <= 15 * 37 * 37 * 37 + 15
 
   var leaders: Characters = [0; label_size], missing = [false; label_size]
@@ -192,7 +193,8 @@ pub fn Votes.outcome(self) -> Outcome {
       any c: Character { c != leaders[p] and @counts[p][c] >= @min_votes }
     }
 
-    invariant is_disputed == any p in 0..position { not missing[p] and not @wins(p, leaders[p]) }
+    invariant is_disputed
+      == any p in 0..position { not missing[p] and not @is_settled_on(p, leaders[p]) }
 
     (leader, rival_votes) = rank(counts)
     leaders[position] = leader
@@ -215,8 +217,8 @@ pub fn Votes.outcome(self) -> Outcome {
 }
 
 // Returns the character that a position is settled on, if there is one.
-pub fn Votes.winner_at(self, position: Position) -> Character? {
-  claim every c: Character { (result == c) == @wins(position, c) }
+pub fn Votes.settled_character(self, position: Position) -> Character? {
+  claim every c: Character { (result == c) == @is_settled_on(position, c) }
 
   (leader, rival_votes) = rank(@counts[position])
   count = @counts[position][leader]
