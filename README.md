@@ -199,7 +199,7 @@ Characters are 0-9, A-Z and `-`, which are worth 0 to 36 in that order. The firs
 Each character or guard is three bars and three spaces in 12 modules (symbols.stet has the patterns). It's recognized by the widths of bar-and-space pairs as shares of its own width, so neither scale nor spreading ink matters, while every bar and space is wider than the speck width. Only guards have a bar wider than 3 modules, and none reads the same backward, so a guard tells both the position and the direction of the characters beside it. No blank margin is needed.
 
 ## What's proved
-These hold for any calls to a decoder, with any runs and any speck width. Runs are *joined* across specks as joining.stet defines, and characters are *read* from the joined runs as reading.stet defines. Each time that one is read, it gets a vote in the parcel's *table*.
+These hold for any calls to a decoder, with any runs and any speck width. Runs are *joined* across specks as joining.stet defines, and characters are *read* from the joined runs as decoding.stet defines. Each time that one is read, it gets a vote in the parcel's *table*.
 
 The proofs are about what the runs show, which may not be what's printed on the parcel. A fold, a scratch or other print can look like a character or a guard (see Limits, and REVIEWS.md).
 
@@ -244,7 +244,7 @@ The proofs are about what the runs show, which may not be what's printed on the 
 
 ## What's only tested
 - **That a printed label is read.** The proofs take the patterns and the alphabet as given, and say nothing of `draw`, of a label's text, or of which letter a reading shows for a character. Tests pin every pattern, and read drawn labels: every stretch of one in both directions, at random scales, and on simulated parcels.
-- **That joining.stet and reading.stet say what this page and NOTES.md do,** beyond the rules above. That includes which run gets a speck at an edge, that a joined run that's too wide is a glitch, and which rows of characters are trusted to vote.
+- **That joining.stet and decoding.stet say what this page and NOTES.md do,** beyond the rules above. That includes which run gets a speck at an edge, that a joined run that's too wide is a glitch, and which rows of characters are trusted to vote.
 - **How well it stands up to noise:** the patterns' tolerance of misplaced edges, that no guard is seen across two symbols, and how rarely other print casts a vote, including barcodes in the style of Code 128. Print that happens to match is a vote like any other.
 - **How well it reads through specks near an edge.** One that leaves a part no wider than the speck width can move that edge, which counts as noise.
 - **Time.** The claims count lookups, votes, steps of the checks and tests of a label, and wouldn't notice a loop that did none of those. So test/long_parcel.stet checks that a run takes at most 20 times as long in a parcel of over 7 million as in a short one, and so does a speck in a bar that has a million. test/long_list.stet checks that 100,000 labels are matched in 5 ms.

@@ -5,11 +5,11 @@
 // belong to its fragments has arrived. So a sweep in one direction is read just as one in the other
 // is, and characters are only measured where a guard says that they should be.
 
-import ./labels { Character }
-import ./reading {
+import ./decoding {
   Direction, next_in, one_if, reach, row_at, run_at, symbol_in, trusted, votes_before, votes_for,
   widths_at,
 }
+import ./labels { Character }
 import ./symbols {
   Guard, Symbol, Widths, left_size, recognize, recognize_guard, right_size, runs_per_symbol, total,
 }
@@ -124,7 +124,7 @@ pub inline fn Ring.set_newest(edit self, width: u32) {
         == votes_before(old @runs, @runs.size - delay, p, c)
     }
   } by {
-    reading.later_runs_are_ignored(@runs, old @runs, @runs.size - delay, p, c)
+    decoding.later_runs_are_ignored(@runs, old @runs, @runs.size - delay, p, c)
   }
 
   @widths[@next -% 1] = width
@@ -149,7 +149,7 @@ pub fn Ring.flush(edit self, edit votes: Votes) {
         votes_before(@runs, runs.size, p, c) == votes_before(runs, runs.size, p, c)
       }
     } by {
-      reading.later_runs_are_ignored(@runs, runs, runs.size, p, c)
+      decoding.later_runs_are_ignored(@runs, runs, runs.size, p, c)
     }
   }
 
@@ -187,14 +187,14 @@ inline fn Ring.store(edit self, width: u32, edit votes: Votes) {
       votes_before(@runs, @due(), p, c) == votes_before(old @runs, @due(), p, c)
     }
   } by {
-    reading.later_runs_are_ignored(@runs, old @runs, @due(), p, c)
+    decoding.later_runs_are_ignored(@runs, old @runs, @due(), p, c)
   }
 
   proof {
-    reading.needs_a_bar(@runs, @due(), 1, 1)
-    reading.needs_a_bar(@runs, @due(), 1, -1)
-    reading.needs_a_bar(@runs, @due(), -1, 1)
-    reading.needs_a_bar(@runs, @due(), -1, -1)
+    decoding.needs_a_bar(@runs, @due(), 1, 1)
+    decoding.needs_a_bar(@runs, @due(), 1, -1)
+    decoding.needs_a_bar(@runs, @due(), -1, 1)
+    decoding.needs_a_bar(@runs, @due(), -1, -1)
   }
 
   if @next % 2 == 0 {
@@ -251,8 +251,8 @@ fn Ring.read_fragment(
   proved require symbol_in(row[0]) == Symbol.guard(guard)
   proved require guard != if side > 0 { Guard.end } else { Guard.start }
 
-  claim recognize.calls.size <= reading.half_size(guard, side) + 1
-  claim Votes.add.calls.size <= reading.half_size(guard, side)
+  claim recognize.calls.size <= decoding.half_size(guard, side) + 1
+  claim Votes.add.calls.size <= decoding.half_size(guard, side)
   claim every p: Position {
     every c: Character {
       votes.counts[p][c]
@@ -316,7 +316,7 @@ fn Ring.read_fragment(
         votes.counts[p][c] == min(
           65_535,
           (old votes).counts[p][c]
-            + one_if(votes_for(row, side, p, c) and reading.distance_to(p, side) <= at),
+            + one_if(votes_for(row, side, p, c) and decoding.distance_to(p, side) <= at),
         )
       }
     }

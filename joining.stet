@@ -1,10 +1,10 @@
 // What a parcel's runs are once they're joined across specks, written for claims. None of this is
-// built. Runs are laid out as in reading.stet, so a run's index gives its shade, and 0 is a break.
+// built. Runs are laid out as in decoding.stet, so a run's index gives its shade, and 0 is a break.
 
 part proofs/joining
 
+import ./decoding { times_read }
 import ./labels { Character }
-import ./reading { times_read }
 import ./votes { Position }
 
 pub spec fn is_speck(width: u32, speck_width: u32) -> Bool { 1 <= width <= speck_width }

@@ -6,9 +6,9 @@
 // Specks between two runs of one shade all go into the joined run. Anywhere else, a speck goes to
 // the neighbor of the other shade, if there is one. That's the same in either direction.
 
+import ./decoding { one_if }
 import ./fragments { Ring, Shade, followed_by, ready_for, unseen }
 import ./joining { joined, progress }
-import ./reading { one_if }
 import ./symbols { recognize }
 import ./votes { Votes }
 

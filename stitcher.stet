@@ -3,10 +3,10 @@
 
 pub module
 
+import ./decoding { one_if, times_read, times_shown }
 import ./fragments { Ring, ready_for }
 import ./joining { joined }
 import ./labels { Character, Characters }
-import ./reading { one_if, times_read, times_shown }
 import ./reports
 import ./specks { Joiner }
 import ./symbols
@@ -131,7 +131,7 @@ pub fn Decoder.end_parcel(edit self) -> Outcome {
     }
   }
 
-  // It looks at the 30 bars that are still waiting, and never lists the table's 37^15 readings.
+  // It looks at the 30 bars that are still waiting, and never lists the table's 37^15 choices.
   claim symbols.recognize.calls.size <= 30 * 36
   claim Votes.add.calls.size <= 30 * 30
   claim Ring.store.calls.size <= 60
@@ -143,12 +143,12 @@ pub fn Decoder.end_parcel(edit self) -> Outcome {
   spec runs = @ring.runs
   prove every p: Position {
     every c: Character {
-      reading.votes_before(runs, runs.size, p, c) == times_read(runs, p, c)
+      decoding.votes_before(runs, runs.size, p, c) == times_read(runs, p, c)
         and times_read(runs, p, c) <= times_shown(runs, p, c)
     }
   } by {
-    reading.each_crossing_votes_once(runs, p, c)
-    reading.what_is_read_was_shown(runs, p, c)
+    decoding.each_crossing_votes_once(runs, p, c)
+    decoding.what_is_read_was_shown(runs, p, c)
   }
 
   prove every printed: Characters {
@@ -194,10 +194,10 @@ pub fn Decoder.end_parcel_with_report(edit self) -> Report {
   spec runs = @ring.runs
   prove every p: Position {
     every c: Character {
-      reading.votes_before(runs, runs.size, p, c) == times_read(runs, p, c)
+      decoding.votes_before(runs, runs.size, p, c) == times_read(runs, p, c)
     }
   } by {
-    reading.each_crossing_votes_once(runs, p, c)
+    decoding.each_crossing_votes_once(runs, p, c)
   }
 
   @ring.flush(edit @tally)

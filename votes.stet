@@ -1,4 +1,6 @@
 // The table of votes for one parcel, and what it adds up to.
+//
+// A choice is one character for each position. Unlike a label, it needn't pass the checks.
 
 part proofs/votes
 
@@ -65,12 +67,12 @@ pub fn Votes.add(edit self, position: Position, character: Character) {
 }
 
 // Whether every one of these characters has enough votes at its position.
-pub spec fn Votes.supports(self, reading: Characters) -> Bool {
-  every p in 0..label_size { @counts[p][reading[p]] >= @min_votes }
+pub spec fn Votes.supports(self, choice: Characters) -> Bool {
+  every p in 0..label_size { @counts[p][choice[p]] >= @min_votes }
 }
 
-pub spec fn Votes.is_complete(self, reading: Characters) -> Bool {
-  @supports(reading) and passes_checks(reading)
+pub spec fn Votes.is_complete(self, choice: Characters) -> Bool {
+  @supports(choice) and passes_checks(choice)
 }
 
 pub spec fn Votes.has_conflict(self) -> Bool {
@@ -80,9 +82,9 @@ pub spec fn Votes.has_conflict(self) -> Bool {
 }
 
 // Whether no other character has enough votes anywhere.
-pub spec fn Votes.is_unopposed(self, reading: Characters) -> Bool {
+pub spec fn Votes.is_unopposed(self, choice: Characters) -> Bool {
   every p in 0..label_size {
-    every c: Character { c == reading[p] or @counts[p][c] < @min_votes }
+    every c: Character { c == choice[p] or @counts[p][c] < @min_votes }
   }
 }
 
@@ -112,8 +114,8 @@ pub spec fn Votes.is_settled(self, position: Position) -> Bool {
   any c: Character { @is_settled_on(position, c) }
 }
 
-pub spec fn Votes.settles_everywhere_on(self, reading: Characters) -> Bool {
-  every p in 0..label_size { @is_settled_on(p, reading[p]) }
+pub spec fn Votes.settles_everywhere_on(self, choice: Characters) -> Bool {
+  every p in 0..label_size { @is_settled_on(p, choice[p]) }
 }
 
 pub spec fn Votes.unsettled_count(self) -> Int {
@@ -147,13 +149,13 @@ pub fn Votes.outcome(self) -> Outcome {
   claim (result is :conflict) == @has_conflict()
 
   // A parcel is never sent to another address than the one on its complete label.
-  claim every reading: Characters {
-    if @is_complete(reading) and result is :label(label) { label.characters == reading }
+  claim every choice: Characters {
+    if @is_complete(choice) and result is :label(label) { label.characters == choice }
   }
 
   // A good label is never turned away without evidence against it.
-  claim every reading: Characters {
-    if @is_complete(reading) and @is_unopposed(reading) { result is :label(_) }
+  claim every choice: Characters {
+    if @is_complete(choice) and @is_unopposed(choice) { result is :label(_) }
   }
 
   claim (result is :no_barcode) == @is_empty()
@@ -167,10 +169,10 @@ pub fn Votes.outcome(self) -> Outcome {
     (result is :disputed) == any p in 0..label_size { not @is_settled(p) }
   }
 
-  claim every reading: Characters {
-    if @settles_everywhere_on(reading) and result is not :conflict {
-      if passes_checks(reading) {
-        result is :label(label) and label.characters == reading
+  claim every choice: Characters {
+    if @settles_everywhere_on(choice) and result is not :conflict {
+      if passes_checks(choice) {
+        result is :label(label) and label.characters == choice
       } else {
         result is :bad_check
       }
@@ -241,94 +243,94 @@ fn rank(counts: Counts) -> (Character, u16) {
   (leader, rival_votes)
 }
 
-// For each pair of remainders, how many readings of the positions so far lead to it: 0, 1, or 2 for
+// For each pair of remainders, how many choices of the positions so far lead to it: 0, 1, or 2 for
 // more.
-type Readings { counts: [[u8; alphabet_size]; alphabet_size] = [[0; alphabet_size]; alphabet_size] }
+type Choices { counts: [[u8; alphabet_size]; alphabet_size] = [[0; alphabet_size]; alphabet_size] }
 
-fn Readings.at(self, remainders: Remainders) -> u8 { @counts[remainders.first][remainders.second] }
+fn Choices.at(self, remainders: Remainders) -> u8 { @counts[remainders.first][remainders.second] }
 
-// There may be 37^15 ways to choose among the characters that have enough votes. But readings that
+// There may be 37^15 ways to choose among the characters that have enough votes. But choices that
 // reach the same remainders pass or fail together from then on, so they're counted together.
 fn Votes.has_two_labels(self) -> Bool {
   claim result == @has_conflict()
   claim next_remainders.calls.size <= 15 * 37 * 37 * 37
 
-  var readings = Readings {}
-  readings.counts[0][0] = 1
+  var choices = Choices {}
+  choices.counts[0][0] = 1
   prove @leads_to([0; label_size], 0, Remainders { first: 0, second: 0 })
   for position, counts in @counts {
     invariant every a: Characters {
-      every b: Characters { @are_counted(a, b, readings, position) }
+      every b: Characters { @are_counted(a, b, choices, position) }
     }
 
-    // No reading is made up.
-    invariant every r: Remainders { @are_real(readings.at(r), r, position) }
+    // No choice is made up.
+    invariant every r: Remainders { @are_real(choices.at(r), r, position) }
     invariant next_remainders.calls.size <= position * 37 * 37 * 37
 
-    longer = extended(readings, position, counts, @min_votes)
+    longer = extended(choices, position, counts, @min_votes)
     prove every a: Characters {
       every b: Characters { @are_counted(a, b, longer, position + 1) }
     } by {
-      stay_counted(self, a, b, readings, longer, position)
+      stay_counted(self, a, b, choices, longer, position)
     }
 
     prove every r: Remainders { @are_real(longer.at(r), r, position + 1) } by {
-      stay_real(self, readings, longer, r, position)
+      stay_real(self, choices, longer, r, position)
     }
 
-    readings = longer
+    choices = longer
   }
 
-  readings.at(passing_remainders) >= 2
+  choices.at(passing_remainders) >= 2
 }
 
 // Goes on by one position, which has these counts.
-fn extended(readings: Readings, at: Position, counts: Counts, min_votes: MinVotes) -> Readings {
-  claim carries(readings, result, at, counts, min_votes, alphabet_size)
+fn extended(choices: Choices, at: Position, counts: Counts, min_votes: MinVotes) -> Choices {
+  claim carries(choices, result, at, counts, min_votes, alphabet_size)
   claim every r: Remainders {
-    is_earned(result.at(r), r, readings, at, counts, min_votes, alphabet_size)
+    is_earned(result.at(r), r, choices, at, counts, min_votes, alphabet_size)
   }
 
   claim next_remainders.calls.size <= 37 * 37 * 37
 
-  var longer = Readings {}
+  var longer = Choices {}
   for character in 0..alphabet_size {
     // The characters so far have all been counted, and nothing else has.
-    invariant carries(readings, longer, at, counts, min_votes, character)
+    invariant carries(choices, longer, at, counts, min_votes, character)
     invariant every r: Remainders {
-      is_earned(longer.at(r), r, readings, at, counts, min_votes, character)
+      is_earned(longer.at(r), r, choices, at, counts, min_votes, character)
     }
 
     invariant next_remainders.calls.size <= character * 37 * 37
 
     if counts[character] >= min_votes {
-      add_readings(edit longer, readings, at, Character(character))
+      add_choices(edit longer, choices, at, Character(character))
     }
   }
 
   longer
 }
 
-fn add_readings(edit longer: Readings, readings: Readings, at: Position, character: Character) {
+fn add_choices(edit longer: Choices, choices: Choices, at: Position, character: Character) {
   claim every r: Remainders { longer.at(r) >= min(2, (old longer).at(r)) }
   claim every r: Remainders {
     longer.at(next_remainders(r, at, character))
-      >= min(2, (old longer).at(next_remainders(r, at, character)) + readings.at(r))
+      >= min(2, (old longer).at(next_remainders(r, at, character)) + choices.at(r))
   }
 
   claim every r: Remainders {
-    longer.at(r) <= (old longer).at(r) + readings.at(previous_remainders(r, at, character))
+    longer.at(r) <= (old longer).at(r) + choices.at(previous_remainders(r, at, character))
   }
 
   claim next_remainders.calls.size <= 37 * 37
 
-  for first, row in readings.counts {
+  for first, row in choices.counts {
     // Each pair of remainders leads to a different one, so a count is added to at most once.
-    invariant has_added(old longer, longer, readings, at, character, first, 0)
+    invariant has_added(old longer, longer, choices, at, character, first, 0)
     invariant next_remainders.calls.size <= first * 37
 
     for second, count in row {
-      invariant has_added(old longer, longer, readings, at, character, first, second)
+      invariant has_added(old longer, longer, choices, at, character, first, second)
 
       if count == 0 { continue }
       next = next_remainders(Remainders { first, second }, at, character)

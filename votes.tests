@@ -70,13 +70,13 @@ test "a table with votes for everything is a conflict" {
   expect votes.outcome() == :conflict
 }
 
-// The plain version lists every reading, and checks each one from the right.
+// The plain version lists every choice, and checks each one from the right.
 fn plain_outcome(votes: Votes) -> Text {
   if votes.counts.all(counts => counts.all(count => count == 0)) { return "no barcode" }
   marks = votes.counts.map(counts => if counts.any(n => n >= votes.min_votes) { "." } else { "?" })
   if marks.has("?") { return "incomplete {marks.join("")}" }
 
-  var readings: List<List<Int>> = [[]], best = List<Int>(), is_disputed = false
+  var choices: List<List<Int>> = [[]], best = List<Int>(), is_disputed = false
   for counts in votes.counts {
     enough = List.filled_by(37, i => i).filter(i => counts[i] >= votes.min_votes)
     ranked = enough.sorted_by(i => -Int(counts[i]))
@@ -86,23 +86,23 @@ fn plain_outcome(votes: Votes) -> Text {
 
     best.push(ranked[0])
     var longer = List<List<Int>>()
-    for reading in readings {
-      for character in enough { longer.push(reading + [character]) }
+    for choice in choices {
+      for character in enough { longer.push(choice + [character]) }
     }
 
-    readings = longer
+    choices = longer
   }
 
-  if readings.count(plain_check) >= 2 { return "conflict" }
+  if choices.count(plain_check) >= 2 { return "conflict" }
   if is_disputed { return "disputed" }
   if not plain_check(best) { return "bad check character" }
   best[..13].map(i => "{Char("0123456789ABCDEFGHIJKLMNOPQRSTUVWXYZ-"[i])}").join("")
 }
 
-fn plain_check(reading: List<Int>) -> Bool {
+fn plain_check(choice: List<Int>) -> Bool {
   var sum = 0
-  for power, character in reading[..14].reversed() { sum += character << power }
-  sum % 37 == 1 and reading.sum() % 37 == 0
+  for power, character in choice[..14].reversed() { sum += character << power }
+  sum % 37 == 1 and choice.sum() % 37 == 0
 }
 
 test "the outcome is the plain version's" {

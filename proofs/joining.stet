@@ -90,7 +90,7 @@ proof fn parts_are_joined(before: [u32], parts: [u32], run: u32, speck_width: u3
   }
 }
 
-// Runs with specks are read the same way backward. They're padded as in reading.stet's lemma.
+// Runs with specks are read the same way backward. They're padded as in decoding.stet's lemma.
 pub proof fn direction_is_ignored(runs: [u32], speck_width: u32, p: Position, c: Character) {
   spec padded = if runs.size % 2 == 1 { runs } else { runs + [0] }
 
@@ -99,8 +99,8 @@ pub proof fn direction_is_ignored(runs: [u32], speck_width: u32, p: Position, c:
 
   ahead = joined(padded, speck_width)
   mirrored(padded, speck_width)
-  reading.direction_is_ignored(ahead, p, c)
-  reading.breaks_add_nothing(joined(runs, speck_width), ahead, p, c)
+  decoding.direction_is_ignored(ahead, p, c)
+  decoding.breaks_add_nothing(joined(runs, speck_width), ahead, p, c)
 }
 
 spec fn to_odd_size(runs: [u32]) -> [u32] {
@@ -189,7 +189,7 @@ pub proof fn scale_is_ignored(
     == times_read(joined(runs, speck_width), p, c)
 
   scaled_progress(runs, speck_width, scaled, scaled_speck_width, scale)
-  reading.scale_is_ignored(
+  decoding.scale_is_ignored(
     joined(runs, speck_width),
     joined(scaled, scaled_speck_width),
     scale,

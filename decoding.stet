@@ -4,7 +4,7 @@
 // even indexes. It has a 0 wherever the stream broke. A `sweep` is 1 if the label runs the same
 // way, or -1 if it's backward.
 
-part proofs/reading
+part proofs/decoding
 
 import ./labels { Character }
 import ./symbols { Guard, Symbol, Widths, is_scaled, recognize, size_of }

@@ -1,6 +1,6 @@
 // Why counting votes a guard at a time, as the runs arrive, counts each crossing once.
 
-part of reading
+part of decoding
 
 // A bar's rows only go 59 runs past it, so nothing later changes their votes.
 pub proof fn later_runs_are_ignored(a: [u32], b: [u32], end: Int, p: Position, c: Character) {
