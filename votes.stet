@@ -183,7 +183,7 @@ pub fn Votes.outcome(self) -> Outcome {
   claim next_remainders.calls.size <= 15 * 37 * 37 * 37 + 15
 
   var leaders: Characters = [0; label_size], missing = [false; label_size]
-  var has_votes = false, has_rival = false, is_disputed = false
+  var has_votes = false, has_rival = false, has_dispute = false
   for position, counts in @counts {
     invariant every p in 0..position { missing[p] == (@counts[p][leaders[p]] < @min_votes) }
     invariant every p in 0..position {
@@ -195,23 +195,21 @@ pub fn Votes.outcome(self) -> Outcome {
       any c: Character { c != leaders[p] and @counts[p][c] >= @min_votes }
     }
 
-    invariant is_disputed
+    invariant has_dispute
       == any p in 0..position { not missing[p] and not @is_settled_on(p, leaders[p]) }
 
     (leader, rival_votes) = rank(counts)
     leaders[position] = leader
     missing[position] = counts[leader] < @min_votes
     if counts[leader] > 0 { has_votes = true }
-    if rival_votes >= @min_votes {
-      has_rival = true
-      if counts[leader] < clear_lead * Int(rival_votes) { is_disputed = true }
-    }
+    if rival_votes >= @min_votes { has_rival = true }
+    if @is_disputed(counts[leader], rival_votes) { has_dispute = true }
   }
 
   if not has_votes { return :no_barcode }
   if missing.has(true) { return :incomplete(missing) }
   if has_rival and @has_two_labels() { return :conflict }
-  if is_disputed { return :disputed }
+  if has_dispute { return :disputed }
 
   // The checks never pick among rivals, since each extra guess is a chance to pass them by luck.
   label = Label.checked(leaders) else return :bad_check
@@ -224,8 +222,12 @@ pub fn Votes.settled_character(self, position: Position) -> Character? {
 
   (leader, rival_votes) = rank(@counts[position])
   count = @counts[position][leader]
-  is_disputed = rival_votes >= @min_votes and count < clear_lead * Int(rival_votes)
-  if count >= @min_votes and not is_disputed { leader } else { none }
+  if count >= @min_votes and not @is_disputed(count, rival_votes) { leader } else { none }
+}
+
+// The 4 to 1 rule: whether a position's strongest rival keeps its leader from being settled.
+fn Votes.is_disputed(self, leader_votes: u16, rival_votes: u16) -> Bool {
+  rival_votes >= @min_votes and leader_votes < clear_lead * Int(rival_votes)
 }
 
 // Returns the character with the most votes, and the most votes that any other has.
