@@ -1,5 +1,7 @@
 // What was seen on one parcel, and which of the labels that the caller expects it could be.
 
+part proofs/reports
+
 import ./labels { Character, Label, label_size, letter }
 import ./votes { Outcome, Position, Votes }
 
@@ -36,10 +38,14 @@ pub type Report {
   // The fewest votes that any settled character has, or 0 if none is settled.
   pub readonly weakest_count: u16,
 
+  // Each position is kept in three forms, which together are far smaller than the table of votes.
+  // The first is its mark in the reading, so that `reading` can lend its text without allocating.
   shown: [Ascii; label_size],
+
+  // Its settled character, which a match compares with a label's. `shown` has only the letter.
   settled: [Character?; label_size],
 
-  // At each position, a bit for each character that has enough votes.
+  // A bit for each character that has enough votes there, since an outvoted label still fits.
   candidates: [u64; label_size],
 }
 
@@ -132,7 +138,8 @@ pub fn Report.reading(self) -> Str {
 
 // Looks for the parcel among these labels, which may be in any order and have repeats. It can be
 // matched with another's label if two of its settled characters are wrong. If it isn't listed, one
-// is enough, and so is having more than two positions unsettled.
+// is enough, and so is having more than two positions unsettled. proofs/reports.stet claims that
+// no lesser fault can do that.
 pub fn Report.match_with(self, listed: [Label], max_unsettled: MaxUnsettled = 2) -> Match {
   claim never panics
   claim never allocates
@@ -148,43 +155,6 @@ pub fn Report.match_with(self, listed: [Label], max_unsettled: MaxUnsettled = 2)
   claim every table: Votes {
     if @describes(table) and @outcome is not :label(_) and @outcome is not :conflict {
       follows_votes(result, table, listed, max_unsettled)
-    }
-  }
-
-  // A parcel that lacks at most two characters is never sent to another's address, listed or not.
-  claim every table: Votes {
-    every own: Label {
-      if @describes(table) and table.unsettled_count() <= 2 and table.settles_only_on(own) {
-        match result {
-          :expected(label) | :unexpected(label) | :matched(label) => label == own
-          else => true
-        }
-      }
-    }
-  } by {
-    if result is :expected(label) | :unexpected(label) | :matched(label) {
-      two_faults_leave_one_label(table, label, own)
-    }
-  }
-
-  // Nor is a listed parcel with one wrong character, however many it lacks.
-  claim every table: Votes {
-    every own in listed {
-      if @describes(table) and table.lacked_count(own) <= 1 {
-        match result {
-          :expected(label) | :unexpected(label) | :matched(label) => label == own
-          else => true
-        }
-      }
-    }
-  } by {
-    // A label that's read has no gaps, so it's within one character of the parcel's own.
-    if result is :expected(label) | :unexpected(label) {
-      prove if @describes(table) {
-        table.unsettled_count() == 0 and table.settles_only_on(label)
-      }
-
-      two_faults_leave_one_label(table, label, own)
     }
   }
 
@@ -211,41 +181,37 @@ pub fn Report.match_with(self, listed: [Label], max_unsettled: MaxUnsettled = 2)
   label = found else return :unmatched
   if @lacked_count(label) > 0 { return :unmatched }
 
-  // Two unsettled positions use up both checks. So if another label is close, with all the settled
-  // characters or all but one, a single misread could have turned it into this one.
-  if listed.any(other => other != label and @lacked_count(other) <= 1) { return :ambiguous }
+  // Two unsettled positions use up both checks. So if another label is close, a single misread
+  // could have turned it into this one.
+  if listed.any(other => other != label and @is_close(other)) { return :ambiguous }
   :matched(label)
 }
 
 // Whether this is the answer for a parcel that's neither read nor a conflict.
 spec fn follows_votes(answer: Match, table: Votes, listed: [Label], max_unsettled: Int) -> Bool {
   if table.unsettled_count() > max_unsettled { return answer is :too_little }
-  if any a in listed {
-    any b in listed { a != b and table.fits(a) and table.fits(b) }
-  } {
-    return answer is :ambiguous
-  }
+  if is_ambiguous(table, listed) { return answer is :ambiguous }
 
   match answer {
-    :matched(label) => {
-      listed.has(label)
-        and table.fits(label)
-        and table.settles_only_on(label)
-        and not has_other_close_label(table, listed, label)
-    }
-    :ambiguous => any label in listed {
-      table.fits(label)
-        and table.settles_only_on(label)
-        and has_other_close_label(table, listed, label)
-    }
-    :unmatched => every label in listed { not (table.fits(label) and table.settles_only_on(label)) }
+    :matched(label) => listed.has(label) and agrees_with(table, label)
+    :unmatched => every label in listed { not agrees_with(table, label) }
     else => false
   }
 }
 
-// Whether a different listed label has all the settled characters, or all but one.
-spec fn has_other_close_label(table: Votes, listed: [Label], label: Label) -> Bool {
-  any other in listed { other != label and table.lacked_count(other) <= 1 }
+// Whether a label fits and has every settled character, so that it's matched if it's listed alone.
+spec fn agrees_with(table: Votes, label: Label) -> Bool {
+  table.fits(label) and table.settles_only_on(label)
+}
+
+// Whether two different listed labels fit, or one would be matched but the other is close.
+spec fn is_ambiguous(table: Votes, listed: [Label]) -> Bool {
+  any label in listed {
+    any other in listed {
+      both_fit = table.fits(label) and table.fits(other)
+      other != label and (both_fit or (agrees_with(table, label) and table.is_close(other)))
+    }
+  }
 }
 
 fn Report.unsettled_count(self) -> Int {
@@ -273,6 +239,9 @@ fn Report.fits(self, label: Label) -> Bool {
   true
 }
 
+// Whether the label has all the settled characters, or all but one.
+fn Report.is_close(self, label: Label) -> Bool { @lacked_count(label) <= 1 }
+
 // How many of the settled characters the label lacks.
 fn Report.lacked_count(self, label: Label) -> Int {
   claim every table: Votes {
@@ -294,25 +263,4 @@ fn Report.lacked_count(self, label: Label) -> Int {
   }
 
   lacked
-}
-
-// Two labels differ in three positions. If a has every settled character, those can only be ones
-// that are unsettled, or settled against b.
-proof fn two_faults_leave_one_label(table: Votes, a: Label, b: Label) {
-  claim if table.settles_only_on(a) and table.unsettled_count() + table.lacked_count(b) <= 2 {
-    a == b
-  }
-
-  labels.labels_are_far_apart(a.characters, b.characters)
-}
-
-// So with at most one position unsettled, no match is ever lost to a close label.
-pub proof fn one_gap_leaves_no_other_label_close(table: Votes, listed: [Label], label: Label) {
-  require table.unsettled_count() <= 1, table.settles_only_on(label)
-
-  claim not has_other_close_label(table, listed, label)
-
-  prove every other in listed { other == label or table.lacked_count(other) > 1 } by {
-    two_faults_leave_one_label(table, label, other)
-  }
 }

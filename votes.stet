@@ -144,6 +144,9 @@ pub spec fn Votes.lacked_count(self, label: Label) -> Int {
     .count(p => @is_settled(p) and not @is_settled_on(p, label.characters[p]))
 }
 
+// Whether a label has all the settled characters, or all but one.
+pub spec fn Votes.is_close(self, label: Label) -> Bool { @lacked_count(label) <= 1 }
+
 pub fn Votes.outcome(self) -> Outcome {
   claim if result is :label(label) { @is_complete(label.characters) }
   claim (result is :conflict) == @has_conflict()
