@@ -14,6 +14,7 @@ import ./symbols {
   Guard, Symbol, Widths, left_size, recognize, recognize_guard, right_size, runs_per_symbol, total,
 }
 import ./votes { Position, Votes }
+import ./work
 
 pub type Shade = light | dark
 
@@ -80,16 +81,14 @@ pub fn Ring.push_all(edit self, first: Shade, widths: [u32], edit votes: Votes) 
   claim @runs == followed_by(old @runs, first, widths)
   claim if (old self).has_cast(old votes) { @has_cast(votes) }
 
-  claim recognize.calls.size <= 36 * widths.size
-  claim Votes.add.calls.size <= 30 * widths.size
+  claim work.is_within_bars(widths.size)
   claim Ring.store.calls.size <= widths.size + 1
 
   var is_dark = first == :dark
   for done, width in widths {
     invariant @is_in_step() and @runs == followed_by(old @runs, first, widths[..done])
     invariant is_dark == ((first == :dark) == (done % 2 == 0))
-    invariant recognize.calls.size <= 36 * done
-    invariant Votes.add.calls.size <= 30 * done
+    invariant work.is_within_bars(done)
     invariant Ring.store.calls.size == @runs.size - (old @runs).size
 
     @push(if is_dark { :dark } else { :light }, width, edit votes)
@@ -153,15 +152,13 @@ pub fn Ring.flush(edit self, edit votes: Votes) {
     }
   }
 
-  claim recognize.calls.size <= 30 * 36
-  claim Votes.add.calls.size <= 30 * 30
+  claim work.is_within_bars(work.waiting_bars)
   claim Ring.store.calls.size <= delay
 
   for done in 0..delay {
     spec bars = (done + 1 - runs.size % 2) / 2
 
-    invariant recognize.calls.size <= 36 * bars
-    invariant Votes.add.calls.size <= 30 * bars
+    invariant work.is_within_bars(bars)
     invariant @is_in_step() and @runs.size == runs.size + done
     invariant if (old self).has_cast(old votes) { @has_cast(votes) }
 
@@ -177,8 +174,7 @@ inline fn Ring.store(edit self, width: u32, edit votes: Votes) {
   claim if (old self).has_cast(old votes) { @has_cast(votes) }
 
   // Only a bar sets off any work.
-  claim recognize.calls.size <= 36 * one_if((old @runs).size % 2 == 0)
-  claim Votes.add.calls.size <= 30 * one_if((old @runs).size % 2 == 0)
+  claim work.is_within_bars(one_if((old @runs).size % 2 == 0))
 
   @widths[@next] = width
   @runs = proof_only(@runs + [width])

@@ -9,8 +9,8 @@
 import ./decoding { one_if }
 import ./fragments { Ring, Shade, followed_by, ready_for, unseen }
 import ./joining { joined, progress }
-import ./symbols { recognize }
 import ./votes { Votes }
+import ./work
 
 const too_wide = 1 << 32
 
@@ -49,6 +49,9 @@ pub spec fn Joiner.has_filled(self, ring: Ring) -> Bool {
     and (@speck_width == 0 or is_ready)
 }
 
+// A speck takes no slot in the ring, so a break just after one may have to fill an extra slot.
+pub spec fn Joiner.extra_steps(self) -> Int { one_if(@speck_width > 0) }
+
 // This is 1 if a speck has left the ring a slot behind, which it makes up if a break comes next.
 pub spec fn Joiner.lag(self) -> Int {
   one_if(@speck_width > 0 and progress(@given, @speck_width).is_odd)
@@ -79,8 +82,7 @@ pub fn Joiner.push_all(edit self, first: Shade, widths: [u32], edit ring: Ring, 
   claim if (old ring).has_cast(old votes) { ring.has_cast(votes) }
   claim @given == followed_by(old @given, first, widths)
 
-  claim recognize.calls.size <= 36 * (widths.size + one_if(old @speck_width > 0))
-  claim Votes.add.calls.size <= 30 * (widths.size + one_if(old @speck_width > 0))
+  claim work.is_within_bars(widths.size + @extra_steps())
   claim Ring.store.calls.size <= widths.size + 1 + (old self).lag()
 
   if @speck_width == 0 {
@@ -93,8 +95,7 @@ pub fn Joiner.push_all(edit self, first: Shade, widths: [u32], edit ring: Ring, 
     if (first == :dark) != @is_dark_next { @cut(edit ring, edit votes) }
     for done, width in widths {
       invariant @has_filled(ring) and @speck_width == old @speck_width
-      invariant recognize.calls.size <= 36 * (done + 1)
-      invariant Votes.add.calls.size <= 30 * (done + 1)
+      invariant work.is_within_bars(done + 1)
       invariant Ring.store.calls.size + @lag() <= done + 1 + (old self).lag()
 
       @add(width, edit ring, edit votes)
@@ -128,8 +129,7 @@ inline fn Joiner.add(edit self, width: u32, edit ring: Ring, edit votes: Votes) 
   claim if (old ring).has_cast(old votes) { ring.has_cast(votes) }
   claim @given == old @given + [width]
 
-  claim recognize.calls.size <= 36
-  claim Votes.add.calls.size <= 30
+  claim work.is_within_bars(1)
   claim Ring.store.calls.size + @lag() <= 1 + (old self).lag()
 
   shade = if @is_dark_next { Shade.dark } else { Shade.light }

@@ -4,13 +4,14 @@
 pub module
 
 import ./decoding { one_if, times_read, times_shown }
-import ./fragments { Ring, ready_for }
+import ./fragments { Ring, followed_by, ready_for }
 import ./joining { joined }
 import ./labels { Character, Characters }
 import ./reports
 import ./specks { Joiner }
 import ./symbols
 import ./votes { Position, Votes }
+import ./work
 
 pub type Label = labels.Label
 pub type InvalidText = labels.InvalidText
@@ -49,10 +50,8 @@ pub fn Decoder.push(edit self, shade: Shade, width: u32) {
   claim terminates
   claim @joiner.given == ready_for(old @joiner.given, shade) + [width]
 
-  // In each direction, that's one guard, the 8 symbols before it and the 9 after it.
-  claim symbols.recognize.calls.size <= 36 * (1 + @extra_steps())
-  claim Votes.add.calls.size <= 30 * (1 + @extra_steps())
-  claim Ring.store.calls.size <= 2 + @extra_steps()
+  claim work.is_within_bars(1 + @joiner.extra_steps())
+  claim Ring.store.calls.size <= 2 + @joiner.extra_steps()
 
   @joiner.push(shade, width, edit @ring, edit @tally)
 }
@@ -62,16 +61,10 @@ pub fn Decoder.push_all(edit self, first: Shade, widths: [u32]) {
   claim never panics
   claim never allocates
   claim terminates
-  claim @joiner.given
-    == if widths.is_empty() {
-      old @joiner.given
-    } else {
-      ready_for(old @joiner.given, first) + widths
-    }
+  claim @joiner.given == followed_by(old @joiner.given, first, widths)
 
-  claim symbols.recognize.calls.size <= 36 * (widths.size + @extra_steps())
-  claim Votes.add.calls.size <= 30 * (widths.size + @extra_steps())
-  claim Ring.store.calls.size <= widths.size + 1 + @extra_steps()
+  claim work.is_within_bars(widths.size + @joiner.extra_steps())
+  claim Ring.store.calls.size <= widths.size + 1 + @joiner.extra_steps()
 
   @joiner.push_all(first, widths, edit @ring, edit @tally)
 }
@@ -83,9 +76,8 @@ pub fn Decoder.end_sweep(edit self) {
   claim terminates
   claim @joiner.given == old @joiner.given + [0]
 
-  claim symbols.recognize.calls.size <= 36
-  claim Votes.add.calls.size <= 30
-  claim Ring.store.calls.size <= 1 + @extra_steps()
+  claim work.is_within_bars(1)
+  claim Ring.store.calls.size <= 1 + @joiner.extra_steps()
 
   @joiner.cut(edit @ring, edit @tally)
 }
@@ -131,11 +123,9 @@ pub fn Decoder.end_parcel(edit self) -> Outcome {
     }
   }
 
-  // It looks at the 30 bars that are still waiting, and never lists the table's 37^15 choices.
-  claim symbols.recognize.calls.size <= 30 * 36
-  claim Votes.add.calls.size <= 30 * 30
-  claim Ring.store.calls.size <= 60
-  claim labels.next_remainders.calls.size <= 15 * 37 * 37 * 37 + 15
+  claim work.is_within_bars(work.waiting_bars)
+  claim Ring.store.calls.size <= work.waiting_runs
+  claim labels.next_remainders.calls.size <= work.steps_per_outcome
 
   // Nothing is carried across the gap.
   claim identical(self, Decoder.new(old @tally.min_votes, old @joiner.speck_width))
@@ -183,10 +173,9 @@ pub fn Decoder.end_parcel_with_report(edit self) -> Report {
     }
   }
 
-  claim symbols.recognize.calls.size <= 30 * 36
-  claim Votes.add.calls.size <= 30 * 30
-  claim Ring.store.calls.size <= 60
-  claim labels.next_remainders.calls.size <= 15 * 37 * 37 * 37 + 15
+  claim work.is_within_bars(work.waiting_bars)
+  claim Ring.store.calls.size <= work.waiting_runs
+  claim labels.next_remainders.calls.size <= work.steps_per_outcome
 
   // Nothing is carried across the gap.
   claim identical(self, Decoder.new(old @tally.min_votes, old @joiner.speck_width))
@@ -205,9 +194,6 @@ pub fn Decoder.end_parcel_with_report(edit self) -> Report {
   self = Decoder.new(@tally.min_votes, @joiner.speck_width)
   report
 }
-
-// A speck takes no slot in the ring, so a break just after one may have to fill an extra slot.
-spec fn Decoder.extra_steps(self) -> Int { one_if(@joiner.speck_width > 0) }
 
 // Whether these characters pass both checks, and each was read often enough since the last gap.
 spec fn Decoder.has_read(self, characters: Characters) -> Bool {

@@ -8,6 +8,7 @@ import ./labels {
   Character, Characters, Label, Remainders, alphabet_size, label_size, next_remainders,
   passes_checks, passing_remainders, remainders_after,
 }
+import ./work
 
 // A rival that has enough votes is only put down to misreads if it's outvoted by this many to one.
 const clear_lead = 4
@@ -183,7 +184,7 @@ pub fn Votes.outcome(self) -> Outcome {
   }
 
   claim if result is :label(label) { @settles_everywhere_on(label.characters) }
-  claim next_remainders.calls.size <= 15 * 37 * 37 * 37 + 15
+  claim next_remainders.calls.size <= work.steps_per_outcome
 
   var leaders: Characters = [0; label_size], missing = [false; label_size]
   var has_votes = false, has_rival = false, has_dispute = false
@@ -258,7 +259,7 @@ fn Choices.at(self, remainders: Remainders) -> u8 { @counts[remainders.first][re
 // reach the same remainders pass or fail together from then on, so they're counted together.
 fn Votes.has_two_labels(self) -> Bool {
   claim result == @has_conflict()
-  claim next_remainders.calls.size <= 15 * 37 * 37 * 37
+  claim next_remainders.calls.size <= work.steps_per_search
 
   var choices = Choices {}
   choices.counts[0][0] = 1
@@ -270,7 +271,7 @@ fn Votes.has_two_labels(self) -> Bool {
 
     // No choice is made up.
     invariant every r: Remainders { @are_real(choices.at(r), r, position) }
-    invariant next_remainders.calls.size <= position * 37 * 37 * 37
+    invariant next_remainders.calls.size <= position * work.steps_per_position
 
     longer = extended(choices, position, counts, @min_votes)
     prove every a: Characters {
@@ -296,7 +297,7 @@ fn extended(choices: Choices, at: Position, counts: Counts, min_votes: MinVotes)
     is_earned(result.at(r), r, choices, at, counts, min_votes, alphabet_size)
   }
 
-  claim next_remainders.calls.size <= 37 * 37 * 37
+  claim next_remainders.calls.size <= work.steps_per_position
 
   var longer = Choices {}
   for character in 0..alphabet_size {
@@ -306,7 +307,7 @@ fn extended(choices: Choices, at: Position, counts: Counts, min_votes: MinVotes)
       is_earned(longer.at(r), r, choices, at, counts, min_votes, character)
     }
 
-    invariant next_remainders.calls.size <= character * 37 * 37
+    invariant next_remainders.calls.size <= character * work.steps_per_character
 
     if counts[character] >= min_votes {
       add_choices(edit longer, choices, at, Character(character))
@@ -327,7 +328,7 @@ fn add_choices(edit longer: Choices, choices: Choices, at: Position, character: 
     longer.at(r) <= (old longer).at(r) + choices.at(previous_remainders(r, at, character))
   }
 
-  claim next_remainders.calls.size <= 37 * 37
+  claim next_remainders.calls.size <= work.steps_per_character
 
   for first, row in choices.counts {
     // Each pair of remainders leads to a different one, so a count is added to at most once.
