@@ -87,16 +87,11 @@ pub fn Decoder.end_parcel(edit self) -> Outcome {
   claim never panics
   claim never allocates
   claim terminates
-  claim Votes.outcome returned result
+  claim is_within_one_ending()
+  claim @is_as_new(old self)
 
-  // The outcome is that of a table with one vote for each time that a character was read.
-  claim before Votes.outcome(table) {
-    table.min_votes == old @tally.min_votes and every p: Position {
-      every c: Character {
-        table.counts[p][c] == min(65_535, times_read(old @ring.runs, p, c))
-      }
-    }
-  }
+  claim Votes.outcome returned result
+  claim before Votes.outcome(table) { (old self).is_tallied_in(table) }
 
   // No character of a label is made up, moved, counted twice or pieced together across a break.
   claim if result is :label(label) {
@@ -123,22 +118,12 @@ pub fn Decoder.end_parcel(edit self) -> Outcome {
     }
   }
 
-  claim work.is_within_bars(work.waiting_bars)
-  claim Ring.store.calls.size <= work.waiting_runs
-  claim labels.next_remainders.calls.size <= work.steps_per_outcome
-
-  // Nothing is carried across the gap.
-  claim identical(self, Decoder.new(old @tally.min_votes, old @joiner.speck_width))
-
-  spec runs = @ring.runs
   prove every p: Position {
     every c: Character {
-      decoding.votes_before(runs, runs.size, p, c) == times_read(runs, p, c)
-        and times_read(runs, p, c) <= times_shown(runs, p, c)
+      times_read(@ring.runs, p, c) <= times_shown(@ring.runs, p, c)
     }
   } by {
-    decoding.each_crossing_votes_once(runs, p, c)
-    decoding.what_is_read_was_shown(runs, p, c)
+    decoding.what_is_read_was_shown(@ring.runs, p, c)
   }
 
   prove every printed: Characters {
@@ -151,10 +136,7 @@ pub fn Decoder.end_parcel(edit self) -> Outcome {
     labels.labels_are_far_apart(printed, read)
   }
 
-  @ring.flush(edit @tally)
-  outcome = @tally.outcome()
-  self = Decoder.new(@tally.min_votes, @joiner.speck_width)
-  outcome
+  @finish_parcel(table => table.outcome())
 }
 
 // Signals the gap as `end_parcel` does, and returns what was seen along with the outcome.
@@ -162,24 +144,19 @@ pub fn Decoder.end_parcel_with_report(edit self) -> Report {
   claim never panics
   claim never allocates
   claim terminates
+  claim is_within_one_ending()
+  claim @is_as_new(old self)
 
   // It's made from the same table as `end_parcel`'s outcome, so only this parcel's runs count.
   claim reports.report_on returned result
-  claim before reports.report_on(table) {
-    table.min_votes == old @tally.min_votes and every p: Position {
-      every c: Character {
-        table.counts[p][c] == min(65_535, times_read(old @ring.runs, p, c))
-      }
-    }
-  }
+  claim before reports.report_on(table) { (old self).is_tallied_in(table) }
 
-  claim work.is_within_bars(work.waiting_bars)
-  claim Ring.store.calls.size <= work.waiting_runs
-  claim labels.next_remainders.calls.size <= work.steps_per_outcome
+  @finish_parcel(table => reports.report_on(table))
+}
 
-  // Nothing is carried across the gap.
-  claim identical(self, Decoder.new(old @tally.min_votes, old @joiner.speck_width))
-
+// Passes all of the parcel's votes to `sum_up`, and then forgets the parcel. Returning the table
+// instead would copy it, which makes `end_parcel` slower.
+inline fn Decoder.finish_parcel<T: Plain>(edit self, sum_up: fn(Votes) -> T) -> T {
   spec runs = @ring.runs
   prove every p: Position {
     every c: Character {
@@ -190,9 +167,30 @@ pub fn Decoder.end_parcel_with_report(edit self) -> Report {
   }
 
   @ring.flush(edit @tally)
-  report = reports.report_on(@tally)
+  summary = sum_up(@tally)
   self = Decoder.new(@tally.min_votes, @joiner.speck_width)
-  report
+  summary
+}
+
+// Whether the table has one vote for each time that a character was read since the last gap.
+spec fn Decoder.is_tallied_in(self, table: Votes) -> Bool {
+  table.min_votes == @tally.min_votes and every p: Position {
+    every c: Character {
+      table.counts[p][c] == min(65_535, times_read(@ring.runs, p, c))
+    }
+  }
+}
+
+// Whether nothing but the settings was carried across the gap.
+spec fn Decoder.is_as_new(self, before: Decoder) -> Bool {
+  identical(self, Decoder.new(before.tally.min_votes, before.joiner.speck_width))
+}
+
+// Whether the work was no more than it takes to look at the waiting bars and find one outcome.
+spec fn is_within_one_ending() -> Bool {
+  work.is_within_bars(work.waiting_bars)
+    and Ring.store.calls.size <= work.waiting_runs
+    and labels.next_remainders.calls.size <= work.steps_per_outcome
 }
 
 // Whether these characters pass both checks, and each was read often enough since the last gap.
