@@ -166,7 +166,8 @@ pub fn Ring.flush(edit self, edit votes: Votes) {
   }
 }
 
-inline fn Ring.store(edit self, width: u32, edit votes: Votes) {
+// Fills the next slot, so the run has the other shade from the one before it.
+pub inline fn Ring.store(edit self, width: u32, edit votes: Votes) {
   proved require @is_in_step()
 
   claim @is_in_step()

@@ -17,7 +17,7 @@ pub spec data Progress {
   // Whether the newest is a run, and not a break.
   is_open: Bool,
 
-  // Its width, with the specks of the other shade that have come since.
+  // Its width, which is 0 for a break, plus the specks of the other shade that have come since.
   width: Int,
 
   // The specks of its own shade that have come since.

@@ -5,6 +5,9 @@
 //
 // Specks between two runs of one shade all go into the joined run. Anywhere else, a speck goes to
 // the neighbor of the other shade, if there is one. That's the same in either direction.
+//
+// With a speck width of 0 there's nothing to join. Runs then go straight to the ring, which is much
+// faster, and the joiner doesn't follow their widths.
 
 import ./decoding { one_if }
 import ./fragments { Ring, Shade, followed_by, ready_for, unseen }
@@ -19,12 +22,15 @@ type Total = Int where 0 <= it <= too_wide
 
 pub type Joiner {
   pub readonly speck_width: u32,
-  is_dark_next: Bool = true,
+
+  // Whether the next run has the shade of the ring's newest slot, as it does after one speck.
+  is_same_shade_due: Bool = false,
 
   // Whether the ring's newest slot holds a run that can still grow, and not a break.
   is_open: Bool = false,
 
-  // That slot's width, with the specks of the other shade that have come since.
+  // The width of that run, plus the specks of the other shade that have come since. If the slot is
+  // a break, it's just those specks, which wait for the next run.
   width: Total = 0,
 
   // The specks of that slot's own shade that have come since. They wait for the next run.
@@ -38,26 +44,28 @@ pub fn Joiner.new(speck_width: u32) -> Joiner { Joiner { speck_width } }
 
 // Whether the ring holds the given runs as joined, and the joiner is ready for more.
 pub spec fn Joiner.has_filled(self, ring: Ring) -> Bool {
+  // At a speck width of 0 no run is a speck, so the runs as given are the runs as joined.
+  claim if result { ring.runs == joined(@given, @speck_width) } by {
+    joining.only_specks_are_joined(@given, 0)
+  }
+
+  if not ring.is_in_step() { return false }
+  if @speck_width == 0 { return ring.runs == @given and not @is_same_shade_due }
+
   so_far = progress(@given, @speck_width)
-  is_ready = @is_dark_next == (@given.size % 2 == 0)
+  ring.runs == joined(@given, @speck_width)
+    and @is_same_shade_due == so_far.is_odd
     and @is_open == so_far.is_open
     and @width == min(so_far.width, too_wide)
     and @carried == min(so_far.carried, too_wide)
-
-  ring.is_in_step()
-    and ring.runs == joined(@given, @speck_width)
-    and (@speck_width == 0 or is_ready)
 }
 
 // A speck takes no slot in the ring, so a break just after one may have to fill an extra slot.
 pub spec fn Joiner.extra_steps(self) -> Int { one_if(@speck_width > 0) }
 
 // This is 1 if a speck has left the ring a slot behind, which it makes up if a break comes next.
-pub spec fn Joiner.lag(self) -> Int {
-  one_if(@speck_width > 0 and progress(@given, @speck_width).is_odd)
-}
+pub spec fn Joiner.lag(self) -> Int { one_if(@is_same_shade_due) }
 
-// With a speck width of 0, runs go straight to the ring, which is much faster.
 pub inline fn Joiner.push(edit self, shade: Shade, width: u32, edit ring: Ring, edit votes: Votes) {
   proved require @has_filled(ring)
 
@@ -66,9 +74,7 @@ pub inline fn Joiner.push(edit self, shade: Shade, width: u32, edit ring: Ring, 
   claim @given == ready_for(old @given, shade) + [width]
 
   if @speck_width == 0 {
-    proof joining.only_specks_are_joined(@given, 0)
     @given = proof_only(ready_for(@given, shade) + [width])
-    proof joining.only_specks_are_joined(@given, 0)
     ring.push(shade, width, edit votes)
   } else {
     @push_all(shade, [width], edit ring, edit votes)
@@ -86,13 +92,11 @@ pub fn Joiner.push_all(edit self, first: Shade, widths: [u32], edit ring: Ring, 
   claim Ring.store.calls.size <= widths.size + 1 + (old self).lag()
 
   if @speck_width == 0 {
-    proof joining.only_specks_are_joined(@given, 0)
     @given = proof_only(followed_by(@given, first, widths))
-    proof joining.only_specks_are_joined(@given, 0)
     ring.push_all(first, widths, edit votes)
   } else if not widths.is_empty() {
     // If a shade comes twice, then a run was lost between them.
-    if (first == :dark) != @is_dark_next { @cut(edit ring, edit votes) }
+    if first != @due_shade(ring) { @cut(edit ring, edit votes) }
     for done, width in widths {
       invariant @has_filled(ring) and @speck_width == old @speck_width
       invariant work.is_within_bars(done + 1)
@@ -104,21 +108,15 @@ pub fn Joiner.push_all(edit self, first: Shade, widths: [u32], edit ring: Ring, 
 }
 
 // Keeps the runs that follow from joining those that came before.
-pub fn Joiner.cut(edit self, edit ring: Ring, edit votes: Votes) {
+pub inline fn Joiner.cut(edit self, edit ring: Ring, edit votes: Votes) {
   proved require @has_filled(ring)
 
   claim @has_filled(ring) and @speck_width == old @speck_width
   claim if (old ring).has_cast(old votes) { ring.has_cast(votes) }
   claim @given == old @given + [0]
 
-  if @speck_width == 0 {
-    proof joining.only_specks_are_joined(@given, 0)
-    @given = proof_only(@given + [0])
-    proof joining.only_specks_are_joined(@given, 0)
-    ring.cut(edit votes)
-  } else {
-    @add(unseen, edit ring, edit votes)
-  }
+  @given = proof_only(@given + [0])
+  @add_break(edit ring, edit votes)
 }
 
 // Takes a run of the shade that's due.
@@ -132,35 +130,73 @@ inline fn Joiner.add(edit self, width: u32, edit ring: Ring, edit votes: Votes) 
   claim work.is_within_bars(1)
   claim Ring.store.calls.size + @lag() <= 1 + (old self).lag()
 
-  shade = if @is_dark_next { Shade.dark } else { Shade.light }
-  is_same_shade = shade == ring.newest_shade()
-  @is_dark_next = not @is_dark_next
   @given = proof_only(@given + [width])
-
-  if 0 < width <= @speck_width {
-    if is_same_shade {
-      @carried = plus(@carried, width)
-    } else {
-      @width = plus(@width, width)
-      if @is_open { ring.set_newest(as_run(@width)) }
-    }
-
-    return
-  }
-
   if width == unseen {
-    @width = 0
-    ring.push(shade, unseen, edit votes)
-  } else if is_same_shade and @is_open {
-    @width = plus(@width, plus(@carried, width))
-    ring.set_newest(as_run(@width))
+    @add_break(edit ring, edit votes)
+  } else if width <= @speck_width {
+    @add_speck(width, edit ring)
+  } else if @is_same_shade_due and @is_open {
+    @continue_run(width, edit ring)
   } else {
-    @width = plus(if is_same_shade { @width } else { @carried }, width)
-    ring.push(shade, as_run(@width), edit votes)
+    @start_run(width, edit ring, edit votes)
+  }
+}
+
+// Any specks that were waiting for a run are dropped.
+inline fn Joiner.add_break(edit self, edit ring: Ring, edit votes: Votes) {
+  proved require ring.is_in_step()
+
+  @start_slot(0, edit ring, edit votes)
+}
+
+inline fn Joiner.add_speck(edit self, speck: u32, edit ring: Ring) {
+  proved require ring.is_in_step() and if @is_open { ring.runs.size > 0 }
+
+  if @is_same_shade_due {
+    @carried = plus(@carried, speck)
+  } else {
+    @width = plus(@width, speck)
+    if @is_open { ring.set_newest(as_run(@width)) }
   }
 
-  @is_open = width != unseen
+  @is_same_shade_due = not @is_same_shade_due
+}
+
+// Only specks have come since the newest run, and this is more of it.
+inline fn Joiner.continue_run(edit self, width: u32, edit ring: Ring) {
+  proved require ring.is_in_step() and ring.runs.size > 0
+
+  @follow_newest(plus(@width, plus(@carried, width)))
+  ring.set_newest(as_run(@width))
+}
+
+// A new run takes the waiting specks that aren't of its own shade.
+inline fn Joiner.start_run(edit self, width: u32, edit ring: Ring, edit votes: Votes) {
+  proved require ring.is_in_step()
+
+  specks = if @is_same_shade_due { @width } else { @carried }
+  @start_slot(plus(specks, width), edit ring, edit votes)
+}
+
+inline fn Joiner.start_slot(edit self, width: Total, edit ring: Ring, edit votes: Votes) {
+  proved require ring.is_in_step()
+
+  // The ring's shades alternate, so it needs a break between two slots of one shade.
+  if @is_same_shade_due { ring.cut(edit votes) }
+  @follow_newest(width)
+  ring.store(as_run(width), edit votes)
+}
+
+// Notes that the ring's newest slot has this width, or 0 for a break, with no speck since.
+inline fn Joiner.follow_newest(edit self, width: Total) {
+  @is_same_shade_due = false
+  @is_open = width > 0
+  @width = width
   @carried = 0
+}
+
+fn Joiner.due_shade(self, ring: Ring) -> Shade {
+  if (ring.newest_shade() == :dark) == @is_same_shade_due { :dark } else { :light }
 }
 
 fn plus(a: Total, b: Total) -> Total { min(a + b, too_wide) }
