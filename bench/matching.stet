@@ -2,8 +2,9 @@
 // several minutes.
 
 import random { Rng }
-import stitcher { Decoder, Label, Match, MaxUnsettled }
+import stitcher { Decoder, Label, MaxUnsettled }
 import ../demo/conveyor { Cover, Sticker }
+import ./counting { kind_of_match, measure }
 
 const serials = 10_000
 
@@ -58,38 +59,31 @@ fn measure_stretches(labels: [Label], list_size: Size) {
 }
 
 // Counts the answers for some listed parcels, at the defaults. `scan` shows one to the decoder.
-fn measure(name: Str, listed: [Label], parcels: Int, scan: fn(edit Decoder, Label, edit Rng)) {
-  var rng = random.new(1), decoder = Decoder.new(), kinds = Map<Text, Int>()
-  for _ in 0..parcels {
+fn measure_listed(
+  name: Str,
+  listed: [Label],
+  parcels: Int,
+  scan: fn(edit Decoder, Label, edit Rng),
+) {
+  measure("  {name}", parcels, Decoder.new(), (edit decoder, edit rng) => {
     label = listed[rng.below(listed.size)]
     scan(edit decoder, label, edit rng)
-    kinds.increment(kind(decoder.end_parcel_with_report().match_with(listed), label))
-  }
-
-  counts = kinds.map((kind, count) => "{count} {kind}").join(", ")
-  Console.print("  {name}: of {parcels}, {counts}")
-}
-
-fn kind(answer: Match, printed: Label) -> Text {
-  match answer {
-    :expected(label) | :unexpected(label) => if label == printed { "read" } else { "MISREAD" }
-    :matched(label) => if label == printed { "matched" } else { "MISMATCHED" }
-    else => "{answer}"
-  }
+    kind_of_match(decoder.end_parcel_with_report().match_with(listed), label)
+  })
 }
 
 fn main() {
   for pattern in ["PKG-####-ZQ7X", "1Z999AN10####"] {
     Console.print(pattern)
     labels = conveyor.serial_labels(pattern, serials)
-    measure("a fold of up to 36 modules", labels, 1_000_000, conveyor.scan_folded)
-    measure("a scratch 4 modules wide", labels, 20_000, (edit decoder, label, edit rng) => {
+    measure_listed("a fold of up to 36 modules", labels, 1_000_000, conveyor.scan_folded)
+    measure_listed("a scratch 4 modules wide", labels, 20_000, (edit decoder, label, edit rng) => {
       left = 214.0 * rng.float()
       sticker = Sticker { label, cover: Cover { left, right: left + 4.0, top: 40.0 } }
       conveyor.scan(edit decoder, sticker.sweeps(edit rng))
     })
 
-    measure("a tilt of 33 degrees", labels, 20_000, (edit decoder, label, edit rng) => {
+    measure_listed("a tilt of 33 degrees", labels, 20_000, (edit decoder, label, edit rng) => {
       conveyor.scan(edit decoder, Sticker { label, tilt: 33.0 }.sweeps(edit rng))
     })
 
