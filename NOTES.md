@@ -22,5 +22,4 @@ README.md explains the terms. Where SPEC.md says that the check character passes
 - A row's last character has to fit within a third of a module, where the others get half of one. So does its guard, if the row has only one or two characters.
 - Two copies of the same label aren't a conflict, and their votes add up.
 - The checks only accept or reject the leading characters. They never repair one, fill in a missing one, or choose among rivals.
-- A partly seen second label is a conflict if its characters help to make a second complete label. Otherwise they're rivals like any others, and the 4 to 1 rule decides.
-- Both checks count as positions, for the weakest count and for the limit on unsettled positions.
+- A partly seen second label is a conflict if its characters help to make a second complete label.
