@@ -4,14 +4,14 @@ import random { Rng }
 import stitcher { Decoder, Label, Match, Outcome }
 
 // Prints how many parcels there were of each kind. `try_parcel` sends one past the decoder, and
-// returns its kind. Every measurement starts from the same seed, so it can be repeated.
+// returns its kind. Each measurement starts from `fresh` and a fixed seed, so it can be repeated.
 pub fn measure(
   name: Str,
   parcels: Int,
-  take decoder: Decoder,
+  fresh: Decoder,
   try_parcel: fn(edit Decoder, edit Rng) -> Text,
 ) {
-  var rng = random.new(1), kinds = Map<Text, Int>()
+  var rng = random.new(1), decoder = copy fresh, kinds = Map<Text, Int>()
   for _ in 0..parcels { kinds.increment(try_parcel(edit decoder, edit rng)) }
 
   counts = kinds.map((kind, count) => "{count} {kind}").join(", ")
