@@ -133,7 +133,7 @@ pub fn Decoder.end_parcel(edit self) -> Outcome {
       }
     }
   } by {
-    labels.labels_are_far_apart(printed, read)
+    two_misreads_leave_one_label(self, printed, read)
   }
 
   @finish_parcel(table => table.outcome())
@@ -221,6 +221,22 @@ spec fn Decoder.misread_at_most_two(self, printed: Characters) -> Bool {
       }
     }
   }
+}
+
+// Two labels differ in three positions, and a wrong character has enough votes in only two.
+proof fn two_misreads_leave_one_label(decoder: Decoder, printed: Characters, read: Characters) {
+  require labels.passes_checks(printed), decoder.misread_at_most_two(printed)
+  require decoder.has_read(read)
+
+  claim read == printed
+
+  prove any first: Position {
+    any second: Position {
+      every p: Position { p == first or p == second or read[p] == printed[p] }
+    }
+  }
+
+  labels.labels_are_far_apart(printed, read)
 }
 
 // The widths in modules of a label's bars and spaces, from its first bar to its last.
