@@ -98,6 +98,7 @@ pub fn Joiner.push_all(edit self, first: Shade, widths: [u32], edit ring: Ring, 
     // If a shade comes twice, then a run was lost between them.
     if first != @due_shade(ring) { @cut(edit ring, edit votes) }
     for done, width in widths {
+      // The ring is up to date after every run, so a call may stop anywhere.
       invariant @has_filled(ring) and @speck_width == old @speck_width
       invariant work.is_within_bars(done + 1)
       invariant Ring.store.calls.size + @lag() <= done + 1 + (old self).lag()
